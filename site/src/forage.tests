@@ -1,0 +1,44 @@
+const full_bag = Bag { sprigs: 5, cushions: 2, tunnels: 2, owls: 4 }
+
+fn after_drawing(tokens: [Token]) -> Forage {
+  var forage = Forage(full_bag)
+  for token in tokens { forage.draw(forage.bag.first_pick(token)) }
+  expect forage.drawn == tokens
+  forage
+}
+
+test "a cushion is worth two sprigs" {
+  forage = after_drawing([:sprig, :cushion, :owl, :cushion])
+  expect forage.moss() == 5
+  expect forage.bag == Bag { sprigs: 4, cushions: 0, tunnels: 2, owls: 3 }
+}
+
+test "the third owl is a disaster, and ends the drawing" {
+  expect not after_drawing([:owl, :owl]).is_disaster()
+  forage = after_drawing([:owl, :sprig, :owl, :owl])
+  expect forage.is_disaster() and not forage.can_draw()
+}
+
+test "a tunnel cancels the next owl, and only that one" {
+  waiting = after_drawing([:owl, :owl, :tunnel])
+  expect (waiting.owls_out, waiting.unused_tunnels, waiting.used_tunnels()) == (2, 1, 0)
+  used = after_drawing([:owl, :owl, :tunnel, :owl])
+  expect (used.owls_out, used.unused_tunnels, used.used_tunnels()) == (2, 0, 1)
+  expect after_drawing([:owl, :owl, :tunnel, :owl, :owl]).is_disaster()
+}
+
+test "the warning counts the owls that are out and the tunnels that are unused" {
+  expect after_drawing([]).warning() == :safe(2)
+  expect after_drawing([:owl]).warning() == :safe(1)
+  expect after_drawing([:owl, :owl]).warning() == :risky(2, 11)
+  expect after_drawing([:owl, :owl, :tunnel]).warning() == :safe(1)
+  expect after_drawing([:owl, :owl, :tunnel, :owl]).warning() == :risky(1, 9)
+  expect after_drawing([:tunnel]).warning() == :safe(3)
+  expect after_drawing([:tunnel, :tunnel]).warning() == :clear
+}
+
+test "an empty bag can't be drawn from" {
+  var forage = Forage(Bag { sprigs: 1, cushions: 0, tunnels: 0, owls: 0 })
+  forage.draw(0)
+  expect not forage.can_draw() and not forage.is_disaster()
+}

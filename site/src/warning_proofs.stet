@@ -1,0 +1,42 @@
+// Proofs that the warning tells the truth. None of them repeats its formula. Each compares what it
+// says with what a draw then does.
+import ./bag { counts_are_the_odds }
+import ./forage { Forage }
+
+fn after_draw(take forage: Forage, pick: Int) -> Forage {
+  if forage.can_draw() and 0 <= pick < forage.bag.total() { forage.draw(pick) }
+  forage
+}
+
+pub proof fn no_disaster_comes_unannounced(before: Forage, pick: Int) {
+  require before.can_draw()
+  claim if after_draw(before, pick).is_disaster() { before.warning() is :risky(_, _) }
+}
+
+// With the proof above, this means that no run of draws can end in disaster after an all clear.
+pub proof fn all_clear_lasts(before: Forage, pick: Int) {
+  require before.can_draw() and before.warning() == :clear
+  claim after_draw(before, pick).warning() == :clear
+}
+
+// The number of spare owls falls by one with each owl, and the risk begins just as it runs out.
+pub proof fn spare_owls_count_down(before: Forage, pick: Int, spare: Int) {
+  require before.can_draw() and before.warning() == :safe(spare)
+  require 0 <= pick < before.bag.total() and before.bag.token_at(pick) == :owl
+  claim match after_draw(before, pick).warning() {
+    :clear => false
+    :safe(left) => left == spare - 1 and left > 0
+    :risky(_, _) => spare == 1
+  }
+}
+
+pub proof fn stated_odds_are_exact(before: Forage, fatal: Int, total: Int) {
+  require before.can_draw() and before.warning() == :risky(fatal, total)
+  claim fatal > 0 and total == before.bag.total()
+  claim fatal == range_list(0, total).count(pick => before.bag.token_at(pick) == :owl)
+  claim every pick in 0..total {
+    after_draw(before, pick).is_disaster() == (before.bag.token_at(pick) == :owl)
+  }
+
+  counts_are_the_odds(before.bag, :owl)
+}
