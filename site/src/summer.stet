@@ -1,0 +1,42 @@
+// The choice between two winters. Each plan changes the bag for the rest of the game.
+import json { Json }
+import ./bag { Bag }
+import ./winter { Colony, pair }
+
+pub type Plan = breed | dig | send(Int)
+pub Plan is Json
+
+pub fn Plan.suits(self, colony: Colony) -> Bool {
+  match self {
+    :breed | :dig => true
+    :send(leavers) => 1 <= leavers <= colony - pair
+  }
+}
+
+pub fn Plan.leavers(self) -> Int {
+  if self is :send(leavers) { leavers } else { 0 }
+}
+
+pub fn Plan.colony_after(self, colony: Colony) -> Int {
+  // Only breeding makes lemmings, and no plan loses any.
+  claim result + @leavers() == if self == :breed { 2 * colony } else { colony }
+
+  match self {
+    :breed => colony * 2
+    :dig => colony
+    :send(leavers) => colony - leavers
+  }
+}
+
+// The moss only grows back if at least half of the colony leaves.
+pub fn Plan.rests_moss(self, colony: Colony) -> Bool { @leavers() * 2 >= colony }
+
+pub fn Plan.bag_after(self, bag: Bag, colony: Colony) -> Bag {
+  claim result.owls == bag.owls
+
+  match self {
+    :breed => Bag { ..bag, sprigs: max(bag.sprigs - 1, 0) }
+    :dig => Bag { ..bag, tunnels: bag.tunnels + 1 }
+    :send(_) => Bag { ..bag, cushions: bag.cushions + Int(@rests_moss(colony)) }
+  }
+}

@@ -1,0 +1,49 @@
+// How a winter's moss turns into next spring's lemmings.
+import ./forage { Forage }
+
+pub const nest_size = 6
+pub const pair = 2
+
+// A colony never falls below one pair, so every game lasts its ten winters.
+pub type Colony = Int where it >= pair
+
+// `colony` is the count in autumn, as the winter begins.
+pub data Winter { colony: Colony, forage: Forage }
+
+pub fn nests_for(colony: Colony) -> Int {
+  claim (result - 1) * 6 < colony <= result * 6
+
+  colony.ceil_div(nest_size)
+}
+
+pub fn Winter.nests(self) -> Int { nests_for(@colony) }
+
+// The owls that were in the bag when the winter began.
+pub fn Winter.owls(self) -> Int { @forage.packed.owls }
+
+// Lemmings are short-lived. However the foraging goes, one pair in each nest sees the spring.
+pub fn Winter.survivors(self) -> Colony {
+  claim result <= @colony
+
+  @nests() * pair
+}
+
+// The young that the moss drawn so far would feed, if it got home.
+pub fn Winter.young(self) -> Int { @nests() * @forage.moss() }
+
+// The colony in spring, if the foraging ends as it stands.
+pub fn Winter.spring_colony(self) -> Colony {
+  claim result == @nests() * if @forage.is_disaster() { 2 } else { 2 + @forage.moss() }
+
+  // A colony never gains by a disaster.
+  claim if @forage.is_disaster() { result <= @colony }
+
+  if @forage.is_disaster() { @survivors() } else { @survivors() + @young() }
+}
+
+// The least moss with which the colony doesn't shrink.
+pub fn Winter.moss_to_hold(self) -> Int {
+  claim @nests() * (2 + result - 1) < @colony <= @nests() * (2 + result)
+
+  @colony.ceil_div(@nests()) - pair
+}

@@ -1,0 +1,20 @@
+import ./bag { Bag, Token }
+
+fn winter_of(colony: Colony, tokens: [Token]) -> Winter {
+  var forage = Forage(Bag { sprigs: 5, cushions: 2, tunnels: 1, owls: 4 })
+  for token in tokens { forage.draw(forage.bag.first_pick(token)) }
+  Winter { colony, forage }
+}
+
+expect [2, 6, 7, 18].map(colony => nests_for(colony)) == [1, 1, 2, 3]
+expect [2, 5, 7, 18].map(colony => winter_of(colony, []).moss_to_hold()) == [0, 3, 2, 4]
+
+test "each moss feeds one young in every nest" {
+  expect winter_of(20, []).spring_colony() == 8
+  expect winter_of(20, [:sprig, :cushion, :owl, :owl]).spring_colony() == 20
+}
+
+test "a disaster loses all the young" {
+  winter = winter_of(20, [:sprig, :cushion, :owl, :owl, :owl])
+  expect winter.young() == 12 and winter.spring_colony() == 8
+}
