@@ -1,0 +1,106 @@
+// A whole game: ten winters, with a summer's plan between each and the next.
+import ./bag { Bag }
+import ./forage { Forage }
+import ./owls { owls_after, resident_owls }
+import ./summer { Plan }
+import ./winter { Winter }
+
+pub const years_in_game = 10
+pub const first_colony = 18
+
+const first_bag = Bag { sprigs: 10, cushions: 3, tunnels: 1, owls: resident_owls }
+
+// In spring nothing is decided. It's the pause in which the player sees how the winter went.
+pub type Season = winter | spring | summer | over
+
+pub data Year { winter: Winter, plan: Plan }
+
+pub type Game {
+  pub readonly past: List<Year> = [],
+  pub readonly winter: Winter,
+  pub readonly season: Season = :winter,
+}
+  // Every winter of the game follows from the year before it.
+  claim if @past.last() is some(last) { follows(last, @winter) } else { is_first(@winter) }
+  claim every i in 1..@past.size { follows(@past[i - 1], @past[i].winter) }
+  // A disaster ends the foraging.
+  claim if @season == :winter { not @winter.forage.is_disaster() }
+  // The game ends after the tenth winter, and no sooner.
+  claim match @season {
+    :winter | :spring => @past.size <= 9
+    :summer => @past.size < 9
+    :over => @past.size == 9
+  }
+
+spec fn is_first(winter: Winter) -> Bool { winter.colony == 18 and winter.forage.packed.owls == 4 }
+
+spec fn follows(last: Year, next: Winter) -> Bool {
+  spring = last.winter.spring_colony()
+  planned = last.plan.bag_after(last.winter.forage.packed, spring)
+  packed = next.forage.packed
+  packed.owls == 4 + last.winter.colony / 10
+    and packed == Bag { ..planned, owls: packed.owls }
+    and next.colony == last.plan.colony_after(spring)
+}
+
+pub fn Game.new() -> Game {
+  Game { winter: Winter { colony: first_colony, forage: Forage(first_bag) } }
+}
+
+pub fn Game.year(self) -> Int { @past.size + 1 }
+
+// The lemmings that are at home now.
+pub fn Game.colony(self) -> Int {
+  if @season == :winter { @winter.colony } else { @winter.spring_colony() }
+}
+
+pub fn Game.sent_away(self) -> Int { @past.sum(year => year.plan.leavers()) }
+
+pub fn Game.score(self) -> Int { @sent_away() + @colony() }
+
+// These were settled by this autumn's count, so nothing that the player does now can change them.
+pub fn Game.next_owls(self) -> Size { owls_after(@winter.colony) }
+
+pub fn Game.can_draw(self) -> Bool { @season == :winter and @winter.forage.can_draw() }
+
+pub fn Game.draw(edit self, pick: Int) {
+  require @can_draw() and 0 <= pick < @winter.forage.bag.total()
+  claim (@season == :spring) == @winter.forage.is_disaster()
+  claim @next_owls() == old @next_owls()
+
+  @winter.forage.draw(pick)
+  if @winter.forage.is_disaster() { @season = :spring }
+}
+
+pub fn Game.go_home(edit self) {
+  require @season == :winter
+
+  @season = :spring
+}
+
+pub fn Game.leave_spring(edit self) {
+  require @season == :spring
+
+  @season = if @year() == years_in_game { :over } else { :summer }
+}
+
+pub fn Game.can_follow(self, plan: Plan) -> Bool {
+  @season == :summer and plan.suits(@winter.spring_colony())
+}
+
+pub fn Game.follow(edit self, plan: Plan) {
+  require @can_follow(plan)
+
+  // The forecast comes true, whatever the plan.
+  claim @winter.forage.bag.owls == old @next_owls()
+
+  // No summer costs the player a point.
+  claim @score() == old @score() + if plan == :breed { old @colony() } else { 0 }
+
+  spring = @winter.spring_colony()
+  packed = Bag { ..plan.bag_after(@winter.forage.packed, spring), owls: @next_owls() }
+  next = Winter { colony: plan.colony_after(spring), forage: Forage(packed) }
+  @past.push(Year { winter: @winter, plan })
+  @winter = next
+  @season = :winter
+}
