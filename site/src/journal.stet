@@ -1,0 +1,58 @@
+// A game is kept as its seed and its moves, and is rebuilt by playing them again. So a reload can't
+// take back a draw, and no saved text, however it was edited, can give a game that breaks a rule.
+import json { Json }
+import random
+import ./game { Game }
+import ./summer { Plan }
+
+pub const last_tundra = 9999
+
+// The seed of a game's draws, which the player knows as the number of the tundra.
+pub type Tundra = Int where 1 <= it <= last_tundra, "Choose a tundra from 1 to 9999."
+
+pub type Move = draw | go_home | leave_spring | follow(Plan)
+pub Move is Json
+
+pub data Journal { tundra: Tundra, moves: List<Move> = [] }
+pub Journal is Json
+
+pub fn Journal.replay(self) -> Game {
+  var game = Game()
+  for move in @moves {
+    if is_allowed(move, game) { make(move, edit game, @tundra) }
+  }
+
+  game
+}
+
+// A move that isn't allowed now, such as the second of a double click, is ignored.
+pub fn Journal.add(edit self, move: Move) {
+  if is_allowed(move, @replay()) { @moves.push(move) }
+}
+
+fn is_allowed(move: Move, game: Game) -> Bool {
+  match move {
+    :draw => game.can_draw()
+    :go_home => game.season == :winter
+    :leave_spring => game.season == :spring
+    :follow(plan) => game.can_follow(plan)
+  }
+}
+
+fn make(move: Move, edit game: Game, tundra: Tundra) {
+  proved require is_allowed(move, game)
+
+  match move {
+    :draw => game.draw(next_pick(game, tundra))
+    :go_home => game.go_home()
+    :leave_spring => game.leave_spring()
+    :follow(plan) => game.follow(plan)
+  }
+}
+
+// Each draw has its own stream, so one winter's luck doesn't depend on how long the last one was.
+fn next_pick(game: Game, tundra: Tundra) -> Int {
+  forage = game.winter.forage
+  var rng = random.stream(tundra, game.year() * 1000 + forage.drawn.size)
+  rng.below(forage.bag.total())
+}
