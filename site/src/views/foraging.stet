@@ -1,0 +1,88 @@
+// The winter's turn, which stays on the table through the spring.
+import ../forage { owls_for_disaster }
+import ../game { Game, years_in_game }
+import ../session
+import ../winter { Winter }
+import ./notices { Notice, spring_notice, warning_notice }
+import ./tokens { TokenFace }
+import ./tray { Tray }
+
+pub view Foraging(current: Game) {
+  live now = current.winter
+  live is_winter = current.season == :winter
+  live is_risky = @is_winter and @now.forage.warning() is :risky(_, _)
+
+  <section class="panel turn" tabindex="-1" autofocus>
+    <header>
+      <h2>"{if @is_winter { "Winter" } else { "Spring" }} {current.year()}"</h2>
+      <p>
+        "{@now.colony} lemmings in {@now.nests().with_noun("nest", "nests")}. "
+        "Each moss feeds {@now.nests()} young."
+      </p>
+    </header>
+    <Tray drawn={@now.forage.drawn}/>
+    <Gauges now={@now} is_winter={@is_winter}/>
+    <NoticeBox notice={if @is_winter { warning_notice(@now) } else { spring_notice(@now) }}>
+      // This isn't where the other buttons are, so a hurried click can't skip the news.
+      if not @is_winter {
+        <button class="big primary" autofocus on.click={session.play(:leave_spring)}>
+          if current.year() == years_in_game { "See the result" } else { "On to summer" }
+        </button>
+      }
+    </NoticeBox>
+    <div class="moves">
+      <button
+        class="big primary"
+        class.risky={@is_risky}
+        disabled={not current.can_draw()}
+        on.click={session.play(:draw)}
+      >
+        if @is_risky { "Risk a draw" } else { "Draw" }
+      </button>
+      <button class="big" disabled={not @is_winter} on.click={session.play(:go_home)}>
+        "Go home"
+      </button>
+    </div>
+  </section>
+}
+
+view Gauges(now: Winter, is_winter: Bool) {
+  live change = now.spring_colony() - now.colony
+
+  <dl>
+    <div>
+      <dt>"Owls out"</dt>
+      <dd class="perches">
+        <span class="sr-only">"{now.forage.owls_out} of {owls_for_disaster}"</span>
+        for perch in 0..owls_for_disaster {
+          <span class="perch">
+            if perch < now.forage.owls_out { <TokenFace token={:owl}/> }
+          </span>
+        }
+      </dd>
+    </div>
+    <div><dt>"Unused tunnels"</dt><dd class="tunnels">"{now.forage.unused_tunnels}"</dd></div>
+    <div>
+      <dt>"Moss"</dt>
+      <dd class="moss">
+        "{now.forage.moss()} "<small>"({now.moss_to_hold()} to break even)"</small>
+      </dd>
+    </div>
+    <div>
+      <dt>
+        if is_winter { "Colony if you go home" } else { "Colony in spring" }
+      </dt>
+      <dd class="colony">
+        "{now.spring_colony()} "
+        <small>"({if @change < 0 { "−" } else { "+" }}{@change.abs()})"</small>
+      </dd>
+    </div>
+  </dl>
+}
+
+view NoticeBox(notice: Notice, children: view()) {
+  <div class="notice {notice.tone.name}">
+    <div role="status"><strong>{notice.headline}</strong><p>{notice.detail}</p></div>
+    children()
+  </div>
+}

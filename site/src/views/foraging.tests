@@ -1,0 +1,92 @@
+import test_tabs { BrowserTab, css, open_tab }
+import ../helpers { bag_counts, draw, heading, open_game, shown }
+
+with test_tabs
+
+fn notice(tab: BrowserTab) -> Text { shown(tab, ".notice strong, .notice p") }
+
+test "the bag, the gauges and the warning follow each draw" {
+  tab = open_game()
+  expect shown(tab, ".turn header p") == "18 lemmings in 3 nests. Each moss feeds 3 young."
+  expect bag_counts(tab) == "10 | 3 | 1 | 4"
+
+  draw(tab, 6)
+  expect bag_counts(tab) == "7 | 2 | 0 | 3" and tab.is_visible("12 tokens")
+  expect shown(tab, ".turn dd") == "1 of 3 | 1 | 5 (4 to break even) | 21 (+3)"
+  expect notice(tab)
+    == "The next draw is safe | 1 owl out, 1 unused tunnel. You can survive 2 more owls."
+
+  draw(tab, 1)
+  expect notice(tab)
+    == "The next draw is safe | 1 owl out, 0 unused tunnels. You can survive 1 more owl."
+
+  draw(tab, 1)
+  expect shown(tab, ".notice strong") == "1 in 10 chance of disaster (10%)"
+  expect shown(tab, ".notice p")
+    == "2 owls out, 0 unused tunnels. One more owl leaves you with 6 lemmings."
+  expect tab.is_visible("Risk a draw") and tab.count(css(".perch svg")) == 2
+}
+
+test "the tray strikes out a tunnel and the owl that came after it" {
+  tab = open_game()
+  draw(tab, 8)
+  labels =
+    [1, 4, 6, 7, 8].filter_map(n => tab.attribute(css(".tray li:nth-child({n})"), "aria-label"))
+  expect labels == ["Owl", "Moss cushion", "Used tunnel", "Canceled owl", "Owl"]
+}
+
+test "going home keeps the young" {
+  tab = open_game()
+  draw(tab, 11)
+  tab.double_click("Go home")
+  expect heading(tab) == "Spring 1"
+  expect notice(tab) == "The colony grows from 18 to 33 | 6 adults and 27 young see the spring."
+}
+
+test "the third owl loses the young, and ends the foraging" {
+  tab = open_game()
+  draw(tab, 12)
+  expect notice(tab)
+    == "Disaster! The third owl strikes | The young are lost, and the colony falls from 18 to 6."
+  expect shown(tab, ".turn .colony") == "6 (−12)"
+  expect tab.is_disabled("Draw") and tab.is_disabled("Go home")
+}
+
+test "the player is told when there's nothing left to draw for" {
+  tab = open_game(tundra: 15)
+  draw(tab, 16)
+  expect not notice(tab).contains("no moss left")
+  draw(tab, 1)
+  expect notice(tab).contains("no moss left")
+}
+
+test "a reload doesn't take back a disaster" {
+  tab = open_game()
+  draw(tab, 12)
+  tab.reload()
+  expect heading(tab) == "Spring 1" and bag_counts(tab) == "5 | 1 | 0 | 0"
+}
+
+test "two tabs play one game" {
+  first = open_game()
+  second = open_tab("/")
+  for _ in 0..3 {
+    draw(first, 1)
+    draw(second, 1)
+  }
+
+  expect bag_counts(first) == "7 | 2 | 0 | 3" and bag_counts(second) == "7 | 2 | 0 | 3"
+}
+
+test "the game goes on when it can't be saved" {
+  tab = open_game()
+  tab.set_storage_full(true)
+  draw(tab, 6)
+  expect bag_counts(tab) == "7 | 2 | 0 | 3"
+}
+
+test "a save that can't be read gives a fresh game" {
+  tab = open_game(tundra: -5)
+  draw(tab, 1)
+  expect heading(tab) == "Winter 1" and tab.is_visible("17 tokens")
+}

@@ -1,0 +1,35 @@
+.tray {
+  --token-size: 3.4rem;
+  display: flex;
+  align-items: center;
+  gap: 0.9rem;
+  height: 6rem;
+  padding-inline: 0.9rem;
+  border-radius: 12px;
+  background: var(--well);
+}
+
+p { color: var(--faint) }
+.pouch { flex: none; height: 72%; transform-origin: 50% 20%; animation: shake 0.35s }
+
+/* A long run overlaps in one row, so that the buttons below never move under the pointer. */
+ol {
+  flex: 1;
+  display: grid;
+  grid-auto-flow: column;
+  grid-auto-columns: minmax(0, calc(var(--token-size) + 4px));
+  margin: 0;
+  padding: 0 calc(var(--token-size) * 0.7) 0 0;
+  list-style: none;
+}
+
+li { position: relative; width: var(--token-size); margin: 0; border-radius: 50%; box-shadow: -2px 3px 6px #0008; animation: land 0.3s ease-out }
+.spent { filter: grayscale(0.6) brightness(0.6) }
+.spent::after { content: ""; position: absolute; inset: 46% 0; rotate: -45deg; background: var(--night) }
+
+@keyframes land { from { opacity: 0; transform: translate(-2rem, -1rem) rotate(-120deg) scale(0.5) } }
+@keyframes shake { 30% { rotate: 9deg } 70% { rotate: -6deg } }
+
+@media (max-width: 600px) {
+  .tray { --token-size: 2.6rem; gap: 0.5rem; height: 4.25rem; padding-inline: 0.5rem }
+}
