@@ -16,12 +16,18 @@
   --earth: #dcb088;
   --owl: #c3b8ff;
   --alarm: #ff8a7a;
+  --background: #0b1424;
+  --foreground: #edf3fb;
+  --card: #142138;
+  --popover: #142138;
+  --border: #2b3d5c;
   --radius: 10px;
   --font-heading: "Iowan Old Style", "Palatino Linotype", Palatino, Georgia, "Liberation Serif", serif;
 }
 
 body { background: var(--night); color: var(--snow) }
 h1, h2, h3, p, dl, dd, figure { margin: 0 }
+h2, h3 { font-family: var(--font-heading) }
 small { color: var(--faint) }
 button { touch-action: manipulation }
 

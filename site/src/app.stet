@@ -1,6 +1,10 @@
+import ./game { Game }
 import ./session
+import ./summer { Plan }
 import ./views/bag_list { BagList }
 import ./views/foraging { Foraging }
+import ./views/owl_forecast { OwlForecast }
+import ./views/planning { Planning }
 
 view Page() {
   <div class="page dark">
@@ -11,8 +15,23 @@ view Page() {
       </hgroup>
     </header>
     <main>
-      <div class="board"><Foraging current={session.current}/></div>
-      <aside><BagList title="In the bag" contents={session.current.winter.forage.bag}/></aside>
+      <div class="board">
+        if session.current.season == :summer {
+          <Planning current={session.current} draft={session.draft}/>
+        } else {
+          <Foraging current={session.current}/>
+        }
+      </div>
+      <aside><Facts current={session.current} draft={session.draft}/></aside>
     </main>
   </div>
+}
+
+view Facts(current: Game, draft: Plan?) {
+  if current.season == :summer {
+    <BagList title="In the bag for winter {current.year() + 1}" contents={current.next_bag(draft)}/>
+  } else {
+    <BagList title="In the bag" contents={current.winter.forage.bag}/>
+  }
+  <OwlForecast current={current} draft={draft}/>
 }

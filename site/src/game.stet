@@ -3,7 +3,7 @@ import ./bag { Bag }
 import ./forage { Forage }
 import ./owls { owls_after, resident_owls }
 import ./summer { Plan }
-import ./winter { Winter }
+import ./winter { Colony, Winter }
 
 pub const years_in_game = 10
 pub const first_colony = 18
@@ -50,7 +50,7 @@ pub fn Game.new() -> Game {
 pub fn Game.year(self) -> Int { @past.size + 1 }
 
 // The lemmings that are at home now.
-pub fn Game.colony(self) -> Int {
+pub fn Game.colony(self) -> Colony {
   if @season == :winter { @winter.colony } else { @winter.spring_colony() }
 }
 
@@ -60,6 +60,12 @@ pub fn Game.score(self) -> Int { @sent_away() + @colony() }
 
 // These were settled by this autumn's count, so nothing that the player does now can change them.
 pub fn Game.next_owls(self) -> Size { owls_after(@winter.colony) }
+
+// Next winter's bag, after this plan if one has been chosen. Every drawn token goes back in.
+pub fn Game.next_bag(self, plan: Plan?) -> Bag {
+  refilled = Bag { ..@winter.forage.packed, owls: @next_owls() }
+  if plan is some(chosen) { chosen.bag_after(refilled, @winter.spring_colony()) } else { refilled }
+}
 
 pub fn Game.can_draw(self) -> Bool { @season == :winter and @winter.forage.can_draw() }
 
@@ -97,9 +103,7 @@ pub fn Game.follow(edit self, plan: Plan) {
   // No summer costs the player a point.
   claim @score() == old @score() + if plan == :breed { old @colony() } else { 0 }
 
-  spring = @winter.spring_colony()
-  packed = Bag { ..plan.bag_after(@winter.forage.packed, spring), owls: @next_owls() }
-  next = Winter { colony: plan.colony_after(spring), forage: Forage(packed) }
+  next = Winter { colony: plan.colony_after(@colony()), forage: Forage(@next_bag(plan)) }
   @past.push(Year { winter: @winter, plan })
   @winter = next
   @season = :winter

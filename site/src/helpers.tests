@@ -22,3 +22,21 @@ pub fn shown(tab: BrowserTab, selector: Str) -> Text { tab.texts(css(selector)).
 pub fn bag_counts(tab: BrowserTab) -> Text { shown(tab, ".bag b") }
 
 pub fn heading(tab: BrowserTab) -> Text { shown(tab, ".turn h2") }
+
+// Opens the first summer, with 33 lemmings.
+pub fn open_summer() -> BrowserTab {
+  tab = open_game()
+  draw(tab, 11)
+  end_winter(tab)
+  tab
+}
+
+pub fn end_winter(tab: BrowserTab) {
+  if not tab.is_disabled("Go home") { tab.click("Go home") }
+  tab.click(css(".notice button"))
+}
+
+// `plan` is "breed", "dig" or "send".
+pub fn pick(tab: BrowserTab, plan: Str) { tab.click(css(".plan.{plan} input")) }
+
+pub fn begin_winter(tab: BrowserTab) { tab.click(css("button.begin")) }

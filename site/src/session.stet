@@ -2,13 +2,21 @@
 import json { Json }
 import storage
 import ./journal { Journal, Move, Tundra, last_tundra }
+import ./summer { Plan }
 
 data Saved { journal: Journal }
 Saved is Json
 
 var first_tundra = random_tundra()
 
-live saved = storage.slot("lemming-year", Saved { journal: Journal { tundra: @first_tundra } })
+// The summer's plan that the player is looking at, and hasn't yet confirmed.
+pub var draft: Plan? = none
+
+live saved = storage.slot(
+  "lemming-year",
+  Saved { journal: Journal { tundra: @first_tundra } },
+  on.outside_change: @draft = none,
+)
 
 pub live current = @saved.value.journal.replay()
 
@@ -16,6 +24,16 @@ fn random_tundra() -> Tundra { 1 + Random.below(last_tundra) }
 
 // The move is dropped if another tab has just made one, since it was chosen without seeing that.
 pub fn play(move: Move) {
+  @draft = none
   seen = @saved.value.journal
   @saved.change(it => if it.journal == seen { it.journal.add(move) })
+}
+
+pub fn consider(plan: Plan) {
+  if @current.can_follow(plan) { @draft = plan }
+}
+
+pub fn follow_draft() {
+  plan = @draft else return
+  play(:follow(plan))
 }

@@ -1,0 +1,67 @@
+import test_tabs { css, open_tab }
+import ../helpers {
+  bag_counts, begin_winter, end_winter, heading, open_game, open_summer, pick, shown,
+}
+
+with test_tabs
+
+test "each plan shows the bag and the owls that it would bring" {
+  tab = open_summer()
+  expect shown(tab, ".turn header p") == "You have 33 lemmings, and 5 owls are on their way."
+  expect shown(tab, ".plan b") == "33 → 66 lemmings | 33 → 33 lemmings | 33 → 16 lemmings"
+  expect tab.is_disabled("Begin winter 2") and bag_counts(tab) == "10 | 3 | 1 | 5"
+  expect shown(tab, ".forecast dt, .forecast b") == "Winter 2 | 5 owls | Winter 3 | ? owls"
+
+  (plan, counts, later_owls) = each(
+    ("breed", "9 | 3 | 1 | 5", "10 owls 4 + 66 lemmings ÷ 10"),
+    ("dig", "10 | 3 | 2 | 5", "7 owls 4 + 33 lemmings ÷ 10"),
+    ("send", "10 | 4 | 1 | 5", "5 owls 4 + 16 lemmings ÷ 10"),
+  )
+  forecast = "Winter 2 | 5 owls 4 + 18 lemmings ÷ 10 | Winter 3 | {later_owls}"
+  pick(tab, plan)
+  expect bag_counts(tab) == counts and shown(tab, ".forecast dt, .forecast dd") == forecast
+  begin_winter(tab)
+  expect heading(tab) == "Winter 2"
+  expect bag_counts(tab) == counts and shown(tab, ".forecast dt, .forecast dd") == forecast
+}
+
+test "the slider sends at least one, and leaves a pair" {
+  tab = open_summer()
+  pick(tab, "send")
+  tab.click("Send one fewer")
+  expect shown(tab, ".leavers b") == "16 leaving | 17 staying"
+    and bag_counts(tab) == "10 | 3 | 1 | 5"
+  tab.type("Lemmings to send away", "1")
+  tab.click("Send one fewer")
+  expect shown(tab, ".leavers b") == "1 leaving | 32 staying"
+  tab.type("Lemmings to send away", "30")
+  for _ in 0..2 { tab.click("Send one more") }
+  begin_winter(tab)
+  expect shown(tab, ".turn header p") == "2 lemmings in 1 nest. Each moss feeds 1 young."
+}
+
+test "last summer's plan isn't carried over, and the last pair can't be sent away" {
+  tab = open_game()
+  end_winter(tab)
+  pick(tab, "dig")
+  begin_winter(tab)
+  end_winter(tab)
+  expect tab.is_disabled("Begin winter 3") and tab.is_disabled(css(".plan.send input"))
+}
+
+test "a plan that's half chosen is dropped when another tab plays on" {
+  first = open_summer()
+  pick(first, "send")
+  second = open_tab("/")
+  pick(second, "dig")
+  begin_winter(second)
+  end_winter(second)
+  expect heading(first) == "Summer 2" and first.is_disabled("Begin winter 3")
+}
+
+test "a double click on Begin doesn't play the winter too" {
+  tab = open_summer()
+  pick(tab, "dig")
+  tab.double_click("Begin winter 2")
+  expect heading(tab) == "Winter 2" and tab.is_visible("20 tokens")
+}
