@@ -69,9 +69,15 @@ pub fn Game.next_bag(self, plan: Plan?) -> Bag {
 
 pub fn Game.can_draw(self) -> Bool { @season == :winter and @winter.forage.can_draw() }
 
+// Whether another draw is a foregone choice, with something to gain and nothing to lose.
+pub fn Game.has_free_draw(self) -> Bool {
+  @can_draw() and @winter.forage.bag.has_moss() and @winter.forage.warning() is not :risky(_, _)
+}
+
 pub fn Game.draw(edit self, pick: Int) {
   require @can_draw() and 0 <= pick < @winter.forage.bag.total()
   claim (@season == :spring) == @winter.forage.is_disaster()
+  claim if old @has_free_draw() { @season == :winter }
   claim @next_owls() == old @next_owls()
 
   @winter.forage.draw(pick)

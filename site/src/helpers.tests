@@ -12,7 +12,7 @@ pub fn open_game(tundra: Int = eventful_tundra) -> BrowserTab {
 
 pub fn draw(tab: BrowserTab, times: Int) {
   for _ in 0..times {
-    tab.click(if tab.is_visible("Draw") { "Draw" } else { "Risk a draw" })
+    tab.click(if tab.is_visible("Risk a draw") { "Risk a draw" } else { "Draw" })
   }
 }
 

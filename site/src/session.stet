@@ -4,6 +4,8 @@ import storage
 import ./journal { Journal, Move, Tundra, last_tundra }
 import ./summer { Plan }
 
+const time_between_draws = 220ms
+
 data Saved { journal: Journal }
 Saved is Json
 
@@ -15,7 +17,7 @@ pub var draft: Plan? = none
 live saved = storage.slot(
   "lemming-year",
   Saved { journal: Journal { tundra: @first_tundra } },
-  on.outside_change: @draft = none,
+  on.outside_change: drop_intentions(),
 )
 
 pub live current = @saved.value.journal.replay()
@@ -36,4 +38,28 @@ pub fn consider(plan: Plan) {
 pub fn follow_draft() {
   plan = @draft else return
   play(:follow(plan))
+}
+
+// A draw by hand is ignored during a run, since it might be the first risky one, taken unseen.
+pub fn draw() {
+  if not draw_while_safe.running { play(:draw) }
+}
+
+pub action draw_while_safe() {
+  skip if running
+
+  while @current.has_free_draw() {
+    play(:draw)
+    await sleep(time_between_draws)
+  }
+}
+
+pub fn go_home() {
+  drop_intentions()
+  play(:go_home)
+}
+
+fn drop_intentions() {
+  @draft = none
+  draw_while_safe.stop()
 }

@@ -10,7 +10,6 @@ import ./tray { Tray }
 pub view Foraging(current: Game) {
   live now = current.winter
   live is_winter = current.season == :winter
-  live is_risky = @is_winter and @now.forage.warning() is :risky(_, _)
 
   <section class="panel turn" tabindex="-1" autofocus>
     <header>
@@ -30,20 +29,40 @@ pub view Foraging(current: Game) {
         </button>
       }
     </NoticeBox>
-    <div class="moves">
-      <button
-        class="big primary"
-        class.risky={@is_risky}
-        disabled={not current.can_draw()}
-        on.click={session.play(:draw)}
-      >
-        if @is_risky { "Risk a draw" } else { "Draw" }
-      </button>
-      <button class="big" disabled={not @is_winter} on.click={session.play(:go_home)}>
-        "Go home"
-      </button>
-    </div>
+    <Moves current={current}/>
   </section>
+}
+
+// These buttons appear where "Begin winter" was, so the second half of a double click on that must
+// not end the winter or start a run.
+view Moves(current: Game) {
+  live is_risky = current.can_draw() and current.winter.forage.warning() is :risky(_, _)
+  live is_running = session.draw_while_safe.running
+
+  <div class="moves">
+    <button
+      class="big primary"
+      class.risky={@is_risky}
+      disabled={@is_running or not current.can_draw()}
+      on.click={session.draw()}
+    >
+      if @is_risky { "Risk a draw" } else { "Draw" }
+    </button>
+    <button
+      class="big"
+      disabled={not current.has_free_draw()}
+      on.click={if event.click_count < 2 { session.draw_while_safe() }}
+    >
+      "Draw while it's safe"
+    </button>
+    <button
+      class="big"
+      disabled={current.season != :winter}
+      on.click={if event.click_count < 2 { session.go_home() }}
+    >
+      "Go home"
+    </button>
+  </div>
 }
 
 view Gauges(now: Winter, is_winter: Bool) {

@@ -1,5 +1,5 @@
-import test_tabs { BrowserTab, css, open_tab }
-import ../helpers { bag_counts, draw, heading, open_game, shown }
+import test_tabs { BrowserTab, css, open_tab, wait }
+import ../helpers { bag_counts, begin_winter, draw, end_winter, heading, open_game, pick, shown }
 
 with test_tabs
 
@@ -89,4 +89,24 @@ test "a save that can't be read gives a fresh game" {
   tab = open_game(tundra: -5)
   draw(tab, 1)
   expect heading(tab) == "Winter 1" and tab.is_visible("17 tokens")
+}
+
+test "a run of safe draws stops just before the first risky one" {
+  tab = open_game()
+  for _ in 0..2 { tab.click("Draw while it's safe") }
+  expect tab.is_disabled("Draw")
+  wait(10s)
+  expect tab.count(css(".tray li")) == 8
+  expect tab.is_disabled("Draw while it's safe") and not tab.is_disabled("Risk a draw")
+}
+
+test "going home stops a run, so that it doesn't go on into the next winter" {
+  tab = open_game()
+  tab.click("Draw while it's safe")
+  wait(500ms)
+  end_winter(tab)
+  pick(tab, "dig")
+  begin_winter(tab)
+  wait(10s)
+  expect heading(tab) == "Winter 2" and tab.is_visible("20 tokens")
 }
