@@ -4,6 +4,7 @@ import ../game { Game }
 import ../session
 import ../summer { Plan }
 import ../winter { Colony, pair }
+import ./prospects { Prospects }
 
 pub view Planning(current: Game, draft: Plan?) {
   live colony = current.colony()
@@ -29,6 +30,7 @@ pub view Planning(current: Game, draft: Plan?) {
         some(:send(_)) => <LeaversSlider leavers={@leavers} colony={@colony}/>
       }
     </div>
+    <Prospects current={current} draft={draft}/>
     <button class="big primary begin" disabled={draft is none} on.click={session.follow_draft()}>
       "Begin winter {current.year() + 1}"
     </button>

@@ -65,3 +65,13 @@ test "a double click on Begin doesn't play the winter too" {
   tab.double_click("Begin winter 2")
   expect heading(tab) == "Winter 2" and tab.is_visible("20 tokens")
 }
+
+// With 5 owls and 1 tunnel there are 7 runs of moss. A careful player gets 2 of them, or 4 if the
+// tunnel comes before the second owl, which it does 1 time in 3. So that's 8/21 of the moss.
+test "the prospects follow the plan" {
+  tab = open_summer()
+  opening = "With no risks taken, winter 2 averages"
+  expect shown(tab, ".prospects") == "{opening} 6.1 moss: 33 lemmings become about 49."
+  pick(tab, "breed")
+  expect shown(tab, ".prospects") == "{opening} 5.7 moss: 66 lemmings become about 85."
+}
