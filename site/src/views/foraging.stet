@@ -33,8 +33,6 @@ pub view Foraging(current: Game) {
   </section>
 }
 
-// These buttons appear where "Begin winter" was, so the second half of a double click on that must
-// not end the winter or start a run.
 view Moves(current: Game) {
   live is_risky = current.can_draw() and current.winter.forage.warning() is :risky(_, _)
   live is_running = session.draw_while_safe.running
@@ -48,18 +46,10 @@ view Moves(current: Game) {
     >
       if @is_risky { "Risk a draw" } else { "Draw" }
     </button>
-    <button
-      class="big"
-      disabled={not current.has_free_draw()}
-      on.click={if event.click_count < 2 { session.draw_while_safe() }}
-    >
+    <button class="big" disabled={not current.has_free_draw()} on.click={session.draw_while_safe()}>
       "Draw while it's safe"
     </button>
-    <button
-      class="big"
-      disabled={current.season != :winter}
-      on.click={if event.click_count < 2 { session.go_home() }}
-    >
+    <button class="big" disabled={current.season != :winter} on.click={session.go_home()}>
       "Go home"
     </button>
   </div>
