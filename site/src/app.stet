@@ -2,6 +2,7 @@ import ./game { Game }
 import ./session
 import ./summer { Plan }
 import ./views/bag_list { BagList }
+import ./views/chart { Chart }
 import ./views/foraging { Foraging }
 import ./views/owl_forecast { OwlForecast }
 import ./views/planning { Planning }
@@ -34,4 +35,5 @@ view Facts(current: Game, draft: Plan?) {
     <BagList title="In the bag" contents={current.winter.forage.bag}/>
   }
   <OwlForecast current={current} draft={draft}/>
+  <section class="panel"><h2>"Your cycles"</h2><Chart current={current}/></section>
 }
