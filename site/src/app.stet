@@ -6,6 +6,7 @@ import ./views/chart { Chart }
 import ./views/foraging { Foraging }
 import ./views/owl_forecast { OwlForecast }
 import ./views/planning { Planning }
+import ./views/scene { Scene }
 
 view Page() {
   <div class="page dark">
@@ -17,6 +18,7 @@ view Page() {
     </header>
     <main>
       <div class="board">
+        <Scene current={session.current} draft={session.draft}/>
         if session.current.season == :summer {
           <Planning current={session.current} draft={session.draft}/>
         } else {

@@ -61,6 +61,11 @@ pub fn Game.score(self) -> Int { @sent_away() + @colony() }
 // These were settled by this autumn's count, so nothing that the player does now can change them.
 pub fn Game.next_owls(self) -> Size { owls_after(@winter.colony) }
 
+// The colony that will begin next winter, after this plan if one has been chosen.
+pub fn Game.next_colony(self, plan: Plan?) -> Int {
+  if plan is some(chosen) { chosen.colony_after(@colony()) } else { @colony() }
+}
+
 // Next winter's bag, after this plan if one has been chosen. Every drawn token goes back in.
 pub fn Game.next_bag(self, plan: Plan?) -> Bag {
   refilled = Bag { ..@winter.forage.packed, owls: @next_owls() }
@@ -109,7 +114,7 @@ pub fn Game.follow(edit self, plan: Plan) {
   // No summer costs the player a point.
   claim @score() == old @score() + if plan == :breed { old @colony() } else { 0 }
 
-  next = Winter { colony: plan.colony_after(@colony()), forage: Forage(@next_bag(plan)) }
+  next = Winter { colony: @next_colony(plan), forage: Forage(@next_bag(plan)) }
   @past.push(Year { winter: @winter, plan })
   @winter = next
   @season = :winter

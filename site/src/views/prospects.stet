@@ -5,7 +5,7 @@ import ../winter { nests_for, pair }
 
 // What next winter would make of the colony, with the draft plan if there is one.
 pub view Prospects(current: Game, draft: Plan?) {
-  colony = draft.map(plan => plan.colony_after(current.colony())) else current.colony()
+  colony = current.next_colony(draft)
   moss = safe_moss(current.next_bag(draft))
   spring = (F64(nests_for(colony)) * (F64(pair) + moss)).round()
 
