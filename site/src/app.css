@@ -6,7 +6,10 @@ hgroup p { margin: 0; color: var(--faint); font-size: 0.85rem }
 
 main { display: grid; grid-template-columns: minmax(0, 1fr) 25rem; align-items: start; gap: 0.9rem }
 .board { overflow: hidden; border-radius: 14px; background: var(--panel) }
-aside { display: grid; grid-template-columns: minmax(0, 1fr); gap: 0.9rem }
+.finished { align-items: stretch }
+.finished .board > :global(svg) { height: 100% }
+.history { grid-column: 1 / -1 }
+aside, .history { display: grid; grid-template-columns: minmax(0, 1fr); gap: 0.9rem }
 
 @media (max-width: 1020px) {
   main { grid-template-columns: minmax(0, 1fr) }

@@ -1,9 +1,12 @@
+import widgets/toasts
 import ./game { Game }
 import ./session
 import ./summer { Plan }
 import ./views/bag_list { BagList }
 import ./views/chart { Chart }
+import ./views/ending { Cycles, Ending }
 import ./views/foraging { Foraging }
+import ./views/ledger { Ledger }
 import ./views/owl_forecast { OwlForecast }
 import ./views/planning { Planning }
 import ./views/scene { Scene }
@@ -16,18 +19,35 @@ view Page() {
         <p>"Every good winter breeds more owls a year later."</p>
       </hgroup>
     </header>
-    <main>
-      <div class="board">
-        <Scene current={session.current} draft={session.draft}/>
-        if session.current.season == :summer {
-          <Planning current={session.current} draft={session.draft}/>
-        } else {
-          <Foraging current={session.current}/>
-        }
-      </div>
-      <aside><Facts current={session.current} draft={session.draft}/></aside>
-    </main>
+    if session.current.season == :over {
+      <Finished current={session.current}/>
+    } else {
+      <Playing current={session.current} draft={session.draft}/>
+    }
+    <toasts.ToastList/>
   </div>
+}
+
+view Playing(current: Game, draft: Plan?) {
+  <main>
+    <div class="board">
+      <Scene current={current} draft={draft}/>
+      if current.season == :summer {
+        <Planning current={current} draft={draft}/>
+      } else {
+        <Foraging current={current}/>
+      }
+    </div>
+    <aside><Facts current={current} draft={draft}/></aside>
+  </main>
+}
+
+view Finished(current: Game) {
+  <main class="finished">
+    <div class="board"><Scene current={current} draft={none}/></div>
+    <Ending current={current}/>
+    <div class="history"><Cycles current={current}/><Ledger current={current}/></div>
+  </main>
 }
 
 view Facts(current: Game, draft: Plan?) {

@@ -21,6 +21,7 @@ live saved = storage.slot(
 )
 
 pub live current = @saved.value.journal.replay()
+pub live tundra = @saved.value.journal.tundra
 
 fn random_tundra() -> Tundra { 1 + Random.below(last_tundra) }
 

@@ -1,0 +1,22 @@
+import ./summer { Plan }
+
+fn counted(year: Int, autumn: Int, owls: Int, spring: Int, plan: Plan) -> Census {
+  Census { year, autumn, owls, moss: 0, is_disaster: false, spring, plan }
+}
+
+expect [2, 99, 100, 850].map(rank_for) == [:owl_food, :owl_food, :survivor, :legend]
+expect rank_above(100) == some(:settled) and rank_above(850) is none
+
+test "the story ties the most owls to the colony of the year before" {
+  var rows = [
+    counted(1, 18, 4, 40, :breed), counted(2, 80, 5, 160, :dig), counted(3, 160, 12, 54, :dig),
+  ]
+  cause = "The 80 lemmings of winter 2 brought 12 owls a year later."
+  expect story_of(rows) == "{cause} The colony stayed to face them, and went from 160 to 54."
+  expect sparkline(rows) == "▂█▃"
+
+  rows[1].plan = some(:send(100))
+  rows[2].autumn = 60
+  expect story_of(rows)
+    == "{cause} You sent 100 away just before they came, and the rest went from 60 to 54."
+}

@@ -1,0 +1,1 @@
+.lost { color: var(--alarm) }

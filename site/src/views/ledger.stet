@@ -1,0 +1,60 @@
+// The chart's numbers, as a table.
+import fields
+import extra/data_table
+import ../census { Census, history }
+import ../game { Game }
+
+data Entry {
+  year: Int,
+  autumn: Int,
+  owls: Int,
+  moss: Int,
+  spring: Int?,
+  then: Text,
+  is_disaster: Bool,
+}
+
+Entry is fields.Fields
+
+fn entry_for(row: Census) -> Entry {
+  Entry {
+    year: row.year,
+    autumn: row.autumn,
+    owls: row.owls,
+    moss: row.moss,
+    spring: row.spring,
+    is_disaster: row.is_disaster,
+    then: match row.plan {
+      some(:breed) => "Bred"
+      some(:dig) => "Dug"
+      some(:send(leavers)) => "Sent {leavers} away"
+      none => "The end"
+    },
+  }
+}
+
+pub view Ledger(current: Game) {
+  live columns = [
+    data_table.column("year", "Year"),
+    data_table.column("autumn", "Autumn", numeric: true),
+    data_table.column("owls", "Owls", numeric: true),
+    data_table.column("moss", "Moss", numeric: true),
+    data_table.column("spring", "Spring", numeric: true),
+    data_table.column("then", "Then"),
+  ]
+  live entries =
+    data_table.table(history(current).map(entry_for), entry => "{entry.year}", @columns)
+
+  <section class="panel">
+    <h2>"Year by year"</h2>
+    <data_table.Table table={@entries} label="Year by year">
+      view cell(entry, field) {
+        if field == "moss" and entry.is_disaster {
+          <span class="lost">"{entry.moss} lost"</span>
+        } else {
+          "{@entries.cell_text(entry, field)}"
+        }
+      }
+    </data_table.Table>
+  </section>
+}
