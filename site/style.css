@@ -20,6 +20,10 @@
   --foreground: #edf3fb;
   --card: #142138;
   --popover: #142138;
+  --secondary: #223454;
+  --muted: #223454;
+  --accent: #2b3d5c;
+  --muted-foreground: #b4c3da;
   --border: #2b3d5c;
   --radius: 10px;
   --font-heading: "Iowan Old Style", "Palatino Linotype", Palatino, Georgia, "Liberation Serif", serif;

@@ -1,8 +1,4 @@
 .page { display: grid; gap: 0.9rem; max-width: 78rem; margin-inline: auto; padding: 0.9rem 1.25rem; outline: none }
-.masthead { display: flex; flex-wrap: wrap; align-items: center; gap: 0.5rem 1.75rem }
-hgroup { flex: 1; gap: 0 }
-h1 { font-size: 1.9rem; line-height: 1.1; white-space: nowrap }
-hgroup p { margin: 0; color: var(--faint); font-size: 0.85rem }
 
 main { display: grid; grid-template-columns: minmax(0, 1fr) 25rem; align-items: start; gap: 0.9rem }
 .board { overflow: hidden; border-radius: 14px; background: var(--panel) }
@@ -17,6 +13,4 @@ aside, .history { display: grid; grid-template-columns: minmax(0, 1fr); gap: 0.9
 
 @media (max-width: 600px) {
   .page { gap: 0.6rem; padding: 0.6rem }
-  h1 { font-size: 1.5rem }
-  hgroup p { display: none }
 }

@@ -7,23 +7,25 @@ import ./views/chart { Chart }
 import ./views/ending { Cycles, Ending }
 import ./views/foraging { Foraging }
 import ./views/ledger { Ledger }
+import ./views/masthead { Masthead }
+import ./views/new_game { NewGame }
 import ./views/owl_forecast { OwlForecast }
 import ./views/planning { Planning }
 import ./views/scene { Scene }
 
 view Page() {
+  var is_starting = false
+
   <div class="page dark">
-    <header class="masthead">
-      <hgroup>
-        <h1>"Lemming Year"</h1>
-        <p>"Every good winter breeds more owls a year later."</p>
-      </hgroup>
-    </header>
+    <Masthead current={session.current}>
+      <button on.click={@is_starting = true}>"New game"</button>
+    </Masthead>
     if session.current.season == :over {
       <Finished current={session.current}/>
     } else {
       <Playing current={session.current} draft={session.draft}/>
     }
+    if @is_starting { <NewGame on.close={@is_starting = false}/> }
     <toasts.ToastList/>
   </div>
 }

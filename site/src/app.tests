@@ -78,6 +78,7 @@ fn Scorekeeper.play_summer(edit self, tab: BrowserTab, year: Int) {
   }
 
   begin_winter(tab)
+  expect shown(tab, ".masthead dd") == "{year + 1} of 10 | {@colony} | {@sent} | {@colony + @sent}"
 }
 
 test "every figure in a whole game agrees with the scorekeeper's" {

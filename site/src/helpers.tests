@@ -40,3 +40,14 @@ pub fn end_winter(tab: BrowserTab) {
 pub fn pick(tab: BrowserTab, plan: Str) { tab.click(css(".plan.{plan} input")) }
 
 pub fn begin_winter(tab: BrowserTab) { tab.click(css("button.begin")) }
+
+// Plays from the first winter to the result, without a draw. The first summer has the given plan.
+pub fn idle_through_game(tab: BrowserTab, first_plan: Str) {
+  for year in 1..=9 {
+    end_winter(tab)
+    pick(tab, if year == 1 { first_plan } else { "dig" })
+    begin_winter(tab)
+  }
+
+  end_winter(tab)
+}

@@ -6,7 +6,8 @@ import ./summer { Plan }
 
 const time_between_draws = 220ms
 
-data Saved { journal: Journal }
+// `earlier_best` leaves out the game in the journal, whose score is worked out from its moves.
+data Saved { journal: Journal, earlier_best: Size = 0 }
 Saved is Json
 
 var first_tundra = random_tundra()
@@ -22,8 +23,19 @@ live saved = storage.slot(
 
 pub live current = @saved.value.journal.replay()
 pub live tundra = @saved.value.journal.tundra
+pub live is_under_way = @current.season != :over and not @saved.value.journal.moves.is_empty()
+pub live is_new_best = @current.season == :over and @current.score() > @saved.value.earlier_best
+pub live best = if @is_new_best { @current.score() } else { @saved.value.earlier_best }
 
 fn random_tundra() -> Tundra { 1 + Random.below(last_tundra) }
+
+pub fn start(chosen: Tundra?) {
+  drop_intentions()
+  @saved.set(Saved {
+    journal: Journal { tundra: chosen else random_tundra() },
+    earlier_best: @best,
+  })
+}
 
 // The move is dropped if another tab has just made one, since it was chosen without seeing that.
 pub fn play(move: Move) {

@@ -10,6 +10,9 @@ pub view Ending(current: Game) {
 
   <section class="panel turn result" tabindex="-1" autofocus>
     <div>
+      <p class="goal">
+        "Tundra {session.tundra}" if session.is_new_best { " · Your best yet" }
+      </p>
       <h2>{rank_for(@score).title}</h2>
       <p class="total"><b>"{@score}"</b>" lemmings"</p>
       <p class="parts">"{current.sent_away()} sent away + {current.colony()} at home"</p>
@@ -18,6 +21,7 @@ pub view Ending(current: Game) {
       }
     </div>
     <div class="buttons">
+      <button class="big primary" on.click={session.start(none)}>"Play again"</button>
       <button class="big" on.click={await copy_result(current)}>"Copy the result"</button>
     </div>
   </section>

@@ -1,0 +1,43 @@
+import test_tabs { wait }
+import ../helpers { bag_counts, draw, heading, idle_through_game, open_game, open_summer, shown }
+
+with test_tabs
+
+test "a game isn't given up by Cancel, or for a tundra that doesn't exist" {
+  tab = open_summer()
+  tab.click("New game")
+  tab.type("Tundra number", each("0", "10000", "moss"))
+  tab.click("Start")
+  expect tab.is_visible("This gives up your colony in year 1.")
+  tab.click("Cancel")
+  expect heading(tab) == "Summer 1"
+}
+
+test "a friend's tundra brings the same draws, and a run doesn't spill into it" {
+  tab = open_game(tundra: 9)
+  tab.click("Draw while it's safe")
+  tab.click("New game")
+  tab.type("Tundra number", "2")
+  tab.click("Start")
+  wait(5s)
+  expect bag_counts(tab) == "10 | 3 | 1 | 4"
+  draw(tab, 6)
+  expect bag_counts(tab) == "7 | 2 | 0 | 3"
+}
+
+test "the best score is that of the best finished game" {
+  tab = open_game()
+  idle_through_game(tab, "send")
+  expect shown(tab, ".best") == "5" and tab.is_visible("Tundra 2 · Your best yet")
+  expect heading(tab) == "Owl food" and tab.is_visible("Reach 100 for “A stubborn few”.")
+
+  // This game is given up with 18 lemmings, which don't count.
+  tab.click("Play again")
+  tab.click("New game")
+  tab.type("Tundra number", "2")
+  tab.click("Start")
+  idle_through_game(tab, "dig")
+  tab.reload()
+  expect shown(tab, ".best, .total") == "5 | 2 lemmings"
+  expect not shown(tab, ".result").contains("Your best yet")
+}
