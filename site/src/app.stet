@@ -1,4 +1,6 @@
+import widgets/shortcuts
 import widgets/toasts
+import ./commands
 import ./game { Game }
 import ./session
 import ./summer { Plan }
@@ -6,6 +8,7 @@ import ./views/bag_list { BagList }
 import ./views/chart { Chart }
 import ./views/ending { Cycles, Ending }
 import ./views/foraging { Foraging }
+import ./views/help { Help }
 import ./views/ledger { Ledger }
 import ./views/masthead { Masthead }
 import ./views/new_game { NewGame }
@@ -15,9 +18,21 @@ import ./views/scene { Scene }
 
 view Page() {
   var is_starting = false
+  var shows_help = false
+  var listener = shortcuts.Listener()
 
-  <div class="page dark">
+  fn hear(event: KeyEvent) {
+    // A key that's held down would draw straight through the warning.
+    if event.repeat {
+      if event.key == "Enter" { event.prevent_default() }
+    } else if @listener.press(event, commands.all) is some(order) {
+      commands.run(order)
+    }
+  }
+
+  <div class="page dark" on.keydown={hear(event)}>
     <Masthead current={session.current}>
+      <button on.click={@shows_help = true}>"How to play"</button>
       <button on.click={@is_starting = true}>"New game"</button>
     </Masthead>
     if session.current.season == :over {
@@ -26,6 +41,7 @@ view Page() {
       <Playing current={session.current} draft={session.draft}/>
     }
     if @is_starting { <NewGame on.close={@is_starting = false}/> }
+    if @shows_help { <Help on.close={@shows_help = false}/> }
     <toasts.ToastList/>
   </div>
 }

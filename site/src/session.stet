@@ -39,7 +39,6 @@ pub fn start(chosen: Tundra?) {
 
 // The move is dropped if another tab has just made one, since it was chosen without seeing that.
 pub fn play(move: Move) {
-  @draft = none
   seen = @saved.value.journal
   @saved.change(it => if it.journal == seen { it.journal.add(move) })
 }
@@ -49,7 +48,7 @@ pub fn consider(plan: Plan) {
 }
 
 pub fn follow_draft() {
-  plan = @draft else return
+  plan = @draft.take() else return
   play(:follow(plan))
 }
 
@@ -68,7 +67,7 @@ pub action draw_while_safe() {
 }
 
 pub fn go_home() {
-  drop_intentions()
+  draw_while_safe.stop()
   play(:go_home)
 }
 

@@ -40,3 +40,6 @@ pub fn Plan.bag_after(self, bag: Bag, colony: Colony) -> Bag {
     :send(_) => Bag { ..bag, cushions: bag.cushions + Int(@rests_moss(colony)) }
   }
 }
+
+// The fewest that let the moss grow back, if the colony can spare them.
+pub fn usual_leavers(colony: Colony) -> Int { min(colony.ceil_div(2), colony - pair) }

@@ -2,7 +2,7 @@
 import icons { Icon }
 import ../game { Game }
 import ../session
-import ../summer { Plan }
+import ../summer { Plan, usual_leavers }
 import ../winter { Colony, pair }
 import ./prospects { Prospects }
 
@@ -36,9 +36,6 @@ pub view Planning(current: Game, draft: Plan?) {
     </button>
   </section>
 }
-
-// The slider starts at the fewest that let the moss grow back, if the colony can spare them.
-pub fn usual_leavers(colony: Colony) -> Int { min(colony.ceil_div(2), colony - pair) }
 
 pub table kind_of(plan: Plan) -> Literal {
   :breed   => "breed"

@@ -1,0 +1,35 @@
+import test_tabs { wait }
+import ./helpers { bag_counts, heading, open_game, open_summer }
+
+with test_tabs
+
+test "a whole year can be played from the keyboard" {
+  tab = open_game()
+  tab.press("s")
+  wait(5s)
+  for key in ["d", "h", "n", "1", "3", "2", "n"] { tab.press(key) }
+  expect heading(tab) == "Winter 2" and bag_counts(tab) == "10 | 3 | 2 | 5"
+  expect tab.is_visible("24 lemmings in 4 nests. Each moss feeds 4 young.")
+}
+
+test "keys pressed during a run don't take a risk" {
+  tab = open_game()
+  tab.press("s")
+  for _ in 0..12 { tab.press("d") }
+  wait(5s)
+  expect tab.is_visible("10 tokens")
+}
+
+test "a winter key leaves the summer's plan alone" {
+  tab = open_summer()
+  for key in ["1", each("d", "s", "h"), "n"] { tab.press(key) }
+  expect heading(tab) == "Winter 2"
+}
+
+test "no key plays behind a dialog" {
+  tab = open_game()
+  tab.click(each("How to play", "New game"))
+  tab.press("d")
+  tab.press("escape")
+  expect tab.is_visible("18 tokens")
+}

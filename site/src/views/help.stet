@@ -1,0 +1,48 @@
+import widgets/dialog
+import widgets/shortcuts
+import ../bag { Token }
+import ../commands
+import ../owls { lemmings_per_owl, resident_owls }
+import ../winter { nest_size }
+import ./tokens { TokenFace }
+
+pub view Help(on.close) {
+  <dialog.Dialog class="help" aria-label="How to play" on.close={on.close()}>
+    <h2 tabindex="-1" autofocus>"How to play"</h2>
+    <p>
+      "Guide your colony through ten winters. You score a point for each lemming that you send "
+      "away, and for each that's at home in the last spring."
+    </p>
+    <h3>"In winter, draw until you dare no more"</h3>
+    <TokenRule token={:sprig}>
+      "A nest holds up to {nest_size} lemmings, and just two from each will see the spring. "
+      <b>"Each moss feeds one young in every nest."</b>
+      " A cushion is two moss."
+    </TokenRule>
+    <TokenRule token={:tunnel}>
+      <b>"A tunnel cancels the next owl"</b> " that you draw this winter."
+    </TokenRule>
+    <TokenRule token={:owl}>
+      <b>"The third owl is a disaster,"</b>
+      " and all the young are lost. Go home first to keep them."
+    </TokenRule>
+    <h3>"In summer, build your bag"</h3>
+    <p>
+      "The tokens go back, and you choose one plan. " <b>"Breed"</b>
+      " to double the colony, for the loss of a sprig. " <b>"Dig"</b> " to add a tunnel. Or "
+      <b>"send some away"</b> " to safety, which adds a cushion if half or more go."
+    </p>
+    <h3>"The owls are a year behind"</h3>
+    <p>
+      "The colony is counted as each winter begins. The next winter has {resident_owls} owls, plus "
+      "1 for every full {lemmings_per_owl} lemmings in that count. So a boom gets one winter's "
+      "grace. Breed while the sky is empty, and leave before it fills."
+    </p>
+    <details><summary>"Keys"</summary><shortcuts.Sheet commands={commands.all}/></details>
+    <button class="big primary" on.click={on.close()}>"Back to the tundra"</button>
+  </dialog.Dialog>
+}
+
+view TokenRule(token: Token, children: view()) {
+  <div class="token-rule"><TokenFace token={token}/><p>children()</p></div>
+}
