@@ -13,8 +13,8 @@ polygon { fill: currentColor; opacity: 0.14 }
 .level { fill: var(--faint); text-anchor: end }
 .summer { stroke-width: 1.75; stroke-dasharray: 1 4 }
 .disaster { color: #ff5d6c }
-.count { display: none; fill: var(--snow); stroke: var(--panel); stroke-width: 4; paint-order: stroke; font-weight: 600 }
-.large .count { display: inline }
+.count, .peak { display: none; fill: var(--snow); stroke: var(--panel); stroke-width: 4; paint-order: stroke; font-weight: 600 }
+.large .count, .large .peak { display: inline }
 .coming rect { fill: none; stroke: currentColor; stroke-dasharray: 3 2 }
 
 .years { display: grid; grid-template-columns: repeat(10, 1fr); margin: 0.25rem 0 0; padding: 0; list-style: none; text-align: center }

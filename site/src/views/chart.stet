@@ -102,6 +102,9 @@ view YearLine(row: Census, next: Census?, top: Int) {
   if next is some(following) {
     (next_x, next_y) = place(following.year, autumn_offset, following.autumn, top)
     <line class="summer" x1={x} y1={y} x2={next_x} y2={next_y}/>
+    if following.autumn > max(spring, following.spring else 0) {
+      <text class="peak" x={next_x} y={next_y} dy="-9">"{following.autumn}"</text>
+    }
   }
   <g class="winter" class.disaster={row.is_disaster} data-year={row.year}>
     <line x1={autumn_x} y1={autumn_y} x2={x} y2={y}/>

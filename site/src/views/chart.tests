@@ -1,5 +1,7 @@
 import test_tabs { BrowserTab, css }
-import ../helpers { begin_winter, draw, end_winter, open_game, open_summer, pick, shown }
+import ../helpers {
+  begin_winter, draw, end_winter, idle_through_game, open_game, open_summer, pick, shown,
+}
 
 with test_tabs
 
@@ -19,6 +21,7 @@ test "the chart draws each count at its height" {
   expect shown(tab, ".chart .level") == "0 | 40 | 80"
   expect attributes(tab, ".chart .summer", "x1 y1 x2 y2") == "8.0% 58.8% 12.0% 17.5%"
   expect attributes(tab, ".chart [data-year='2'] line", "x1 y1 x2 y2") == "12.0% 17.5% 18.0% 72.5%"
+  expect attributes(tab, ".chart [data-year='1'] circle", "cx cy") == "8.0% 58.8%"
   expect shown(tab, ".chart .owls text") == "4 | 5 | 10" and shown(tab, ".coming text") == "10"
   expect attributes(tab, ".owls [data-year='1'] rect", "x y height") == "2.0% 60.0% 40.0%"
   expect tab.count(css(".years li:first-child .chose-breed")) == 1
@@ -30,4 +33,10 @@ test "a disaster is marked" {
   expect tab.count(css(".chart .disaster")) == 0
   draw(tab, 1)
   expect attributes(tab, ".chart .disaster line", "y1 y2") == "55.0% 85.0%"
+}
+
+test "the final chart labels an autumn only where it's a peak" {
+  tab = open_game()
+  idle_through_game(tab, "breed")
+  expect shown(tab, ".chart .peak") == "12"
 }

@@ -15,8 +15,12 @@ pub view Foraging(current: Game) {
     <header>
       <h2>"{if @is_winter { "Winter" } else { "Spring" }} {current.year()}"</h2>
       <p>
-        "{@now.colony} lemmings in {@now.nests().with_noun("nest", "nests")}. "
-        "Each moss feeds {@now.nests()} young."
+        census = "{@now.colony} lemmings in {@now.nests().with_noun("nest", "nests")}."
+        if @is_winter {
+          "{census} Each moss feeds {@now.nests()} young."
+        } else {
+          "The winter began with {census}"
+        }
       </p>
     </header>
     <Tray drawn={@now.forage.drawn}/>

@@ -39,7 +39,13 @@ view Count(year: Int, last_colony: Int?) {
       if last_colony is some(colony) {
         <dd>
           <b>"{owls_after(colony)} owls"</b> " "
-          <small>"{resident_owls} + {colony} lemmings ÷ {lemmings_per_owl}"</small>
+          <small>
+            if year == 1 {
+              "No colony last year"
+            } else {
+              "{resident_owls} + {owls_after(colony) - resident_owls} for {colony} lemmings"
+            }
+          </small>
         </dd>
       } else {
         <dd><b>"? owls"</b> " " <small>"Your plan decides"</small></dd>

@@ -1,6 +1,6 @@
 // The summer's turn. A plan is looked at first, with all that it would change, and then confirmed.
 import icons { Icon }
-import ../game { Game }
+import ../game { Game, years_in_game }
 import ../session
 import ../summer { Plan, usual_leavers }
 import ../winter { Colony, pair }
@@ -23,6 +23,9 @@ pub view Planning(current: Game, draft: Plan?) {
     <div class="details">
       match draft {
         none => <p>"Choose one plan. You'll see what it changes before the winter begins."</p>
+        some(:breed) if current.year() + 1 == years_in_game => <p>
+          "It's the last winter, so the owls that this draws will come too late."
+        </p>
         some(:breed) => <p>
           "More nests make more of every moss, and draw more owls a year later."
         </p>

@@ -13,11 +13,11 @@ test "each plan shows the bag and the owls that it would bring" {
   expect shown(tab, ".forecast dt, .forecast b") == "Winter 2 | 5 owls | Winter 3 | ? owls"
 
   (plan, counts, later_owls) = each(
-    ("breed", "9 | 3 | 1 | 5", "10 owls 4 + 66 lemmings ÷ 10"),
-    ("dig", "10 | 3 | 2 | 5", "7 owls 4 + 33 lemmings ÷ 10"),
-    ("send", "10 | 4 | 1 | 5", "5 owls 4 + 16 lemmings ÷ 10"),
+    ("breed", "9 | 3 | 1 | 5", "10 owls 4 + 6 for 66 lemmings"),
+    ("dig", "10 | 3 | 2 | 5", "7 owls 4 + 3 for 33 lemmings"),
+    ("send", "10 | 4 | 1 | 5", "5 owls 4 + 1 for 16 lemmings"),
   )
-  forecast = "Winter 2 | 5 owls 4 + 18 lemmings ÷ 10 | Winter 3 | {later_owls}"
+  forecast = "Winter 2 | 5 owls 4 + 1 for 18 lemmings | Winter 3 | {later_owls}"
   pick(tab, plan)
   expect bag_counts(tab) == counts and shown(tab, ".forecast dt, .forecast dd") == forecast
   begin_winter(tab)

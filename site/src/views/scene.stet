@@ -86,7 +86,7 @@ view WinterLife(current: Game) {
     </g>
   }
   <Burrow
-    nests={current.winter.nests()}
+    nests={nests_for(current.colony())}
     tunnels={forage.packed.tunnels}
     pups={if forage.is_disaster() { 0 } else { forage.moss() }}
   />

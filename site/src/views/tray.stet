@@ -28,7 +28,9 @@ pub view Tray(drawn: List<Token>) {
   <div class="tray">
     <Pouch key={drawn.size}/>
     if drawn.is_empty() {
-      <p>"Draw moss to feed the young, and go home before the third owl."</p>
+      <p>
+        "Few adults see the spring. Draw moss to feed the young, and go home before the third owl."
+      </p>
     } else {
       <ol aria-label="Tokens drawn">
         for at, token in drawn key at {
