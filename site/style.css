@@ -16,20 +16,24 @@
   --earth: #dcb088;
   --owl: #c3b8ff;
   --alarm: #ff8a7a;
-  --background: #0b1424;
-  --foreground: #edf3fb;
-  --card: #142138;
-  --popover: #142138;
-  --secondary: #223454;
-  --muted: #223454;
-  --accent: #2b3d5c;
-  --muted-foreground: #b4c3da;
-  --border: #2b3d5c;
   --radius: 10px;
   --font-heading: "Iowan Old Style", "Palatino Linotype", Palatino, Georgia, "Liberation Serif", serif;
 }
 
-body { background: var(--night); color: var(--snow) }
+/* These bring the dialogs, the toasts and the table into line with the game's own colors. */
+.dark {
+  --background: var(--night);
+  --foreground: var(--snow);
+  --card: var(--panel);
+  --popover: var(--panel);
+  --secondary: #223454;
+  --muted: #223454;
+  --muted-foreground: var(--faint);
+  --accent: var(--edge);
+  --border: var(--edge);
+}
+
+html, body { background: var(--night); color: var(--snow) }
 h1, h2, h3, p, dl, dd, figure { margin: 0 }
 h2, h3 { font-family: var(--font-heading) }
 small { color: var(--faint) }
@@ -75,6 +79,10 @@ button.big:disabled { opacity: 0.35 }
 
 @media (max-width: 600px) {
   .panel { padding-inline: 0.85rem }
+}
+
+@media (max-width: 600px), (max-height: 770px) {
+  .panel { gap: 0.5rem; padding-block: 0.75rem }
   .panel.turn { gap: 0.7rem; padding-block: 0.85rem }
 }
 

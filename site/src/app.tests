@@ -1,7 +1,9 @@
 // Whole games, played through the page. A scorekeeper follows along from the tokens in the tray,
 // with sums of its own that share no code with the rules, and checks what the page says.
-import test_tabs { BrowserTab, css }
-import ./helpers { bag_counts, begin_winter, draw, end_winter, open_game, pick, shown }
+import test_tabs { BrowserTab, css, wait }
+import ./helpers {
+  bag_counts, begin_winter, draw, end_winter, idle_through_game, open_game, pick, shown,
+}
 
 with test_tabs
 
@@ -102,4 +104,25 @@ test "every figure in a whole game agrees with the scorekeeper's" {
   copied = tab.copied() else panic("nothing was copied")
   expect copied.starts_with("Lemming Year, tundra {tundra}: ")
   expect copied.ends_with(" {score} lemmings")
+}
+
+test "every screen fits a small phone" {
+  set_time_limit(120s)
+  tab = open_game()
+  tab.resize(360, 700)
+  draw(tab, 12)
+  wait(1s)
+  expect not tab.overflows_horizontally(css("html"))
+  end_winter(tab)
+  pick(tab, "send")
+  expect not tab.overflows_horizontally(css(".turn"))
+  tab.click("New game")
+  tab.click("Start")
+  idle_through_game(tab, "send")
+  expect not tab.overflows_horizontally(css("html"))
+}
+
+test "clicking about at random breaks nothing" {
+  set_time_limit(120s)
+  open_game().run_random_steps(200)
 }

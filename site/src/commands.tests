@@ -33,3 +33,11 @@ test "no key plays behind a dialog" {
   tab.press("escape")
   expect tab.is_visible("18 tokens")
 }
+
+test "the keys still work once the focused button has been disabled" {
+  tab = open_game()
+  tab.click("Draw while it's safe")
+  wait(5s)
+  tab.press("h")
+  expect heading(tab) == "Spring 1"
+}

@@ -8,3 +8,12 @@ b { font-size: 1.25rem; font-variant-numeric: tabular-nums; text-align: end }
 .cushion .share div { background: #58bd83 }
 .tunnel .share div { background: var(--earth) }
 .owl .share div { background: var(--owl) }
+
+/* On a phone the counts make one row, which fits on the screen with the buttons. */
+@media (max-width: 600px) {
+  ul { grid-template-columns: repeat(4, auto) }
+  li { grid-template-columns: auto 1fr; gap: 0.2rem 0.4rem; font-size: 0.75rem }
+  li > div { grid-area: 2 / span 2 }
+  b { text-align: start }
+  small, .share { display: none }
+}

@@ -47,7 +47,7 @@ pub view Ledger(current: Game) {
 
   <section class="panel">
     <h2>"Year by year"</h2>
-    <data_table.Table table={@entries} label="Year by year">
+    <data_table.Table table={@entries} label="Year by year" cards={false}>
       view cell(entry, field) {
         if field == "moss" and entry.is_disaster {
           <span class="lost">"{entry.moss} lost"</span>

@@ -31,5 +31,5 @@ li { position: relative; width: var(--token-size); margin: 0; border-radius: 50%
 @keyframes shake { 30% { rotate: 9deg } 70% { rotate: -6deg } }
 
 @media (max-width: 600px) {
-  .tray { --token-size: 2.6rem; gap: 0.5rem; height: 4.25rem; padding-inline: 0.5rem }
+  .tray { --token-size: 2.6rem; gap: 0.5rem; height: 4.25rem; padding-inline: 0.5rem; font-size: 0.8rem; line-height: 1.25 }
 }
