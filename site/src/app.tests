@@ -50,6 +50,8 @@ fn gather(tab: BrowserTab, take left: List<Int>) -> (Int, Bool) {
 
 fn Scorekeeper.play_winter(edit self, tab: BrowserTab, year: Int) {
   (autumn, owls) = (@colony, @packed[3])
+  coming = if year < 10 { "{4 + autumn / 10} owls" } else { "The end" }
+  expect shown(tab, ".forecast b") == "{owls} owls | {coming}"
   (moss, is_lost) = gather(tab, @packed)
   end_winter(tab)
   @colony = (autumn + 5) / 6 * (if is_lost { 2 } else { 2 + moss })

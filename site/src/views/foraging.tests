@@ -12,6 +12,7 @@ test "the bag, the gauges and the warning follow each draw" {
 
   draw(tab, 6)
   expect bag_counts(tab) == "7 | 2 | 0 | 3" and tab.is_visible("12 tokens")
+  expect tab.count(css(".bag .owl [style*='25%']")) == 1
   expect shown(tab, ".turn dd") == "1 of 3 | 1 | 5 (4 to break even) | 21 (+3)"
   expect notice(tab)
     == "The next draw is safe | 1 owl out, 1 unused tunnel. You can survive 2 more owls."

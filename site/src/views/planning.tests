@@ -74,4 +74,11 @@ test "the prospects follow the plan" {
   expect shown(tab, ".prospects") == "{opening} 6.1 moss: 33 lemmings become about 49."
   pick(tab, "breed")
   expect shown(tab, ".prospects") == "{opening} 5.7 moss: 66 lemmings become about 85."
+  expect tab.count(css(".prospects.lean")) == 0
+
+  // With 10 owls it's 26/132 of the 14 moss that a second breeding leaves, in 8 nests.
+  begin_winter(tab)
+  end_winter(tab)
+  pick(tab, "breed")
+  expect shown(tab, ".prospects.lean b") == "44 lemmings become about 38."
 }
