@@ -75,7 +75,7 @@ button.big {
 
 button.primary { border-color: transparent; background: var(--lemming); color: #2a1800 }
 button.big:hover:enabled { filter: brightness(1.12) }
-button.big:disabled { opacity: 0.35 }
+button.big:is(:disabled, [aria-disabled="true"]) { opacity: 0.35 }
 
 @media (max-width: 600px) {
   .panel { padding-inline: 0.85rem }

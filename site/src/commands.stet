@@ -23,7 +23,7 @@ pub fn run(order: Order) {
     :breed => session.consider(:breed)
     :dig => session.consider(:dig)
     :send => session.consider(:send(usual_leavers(session.current.colony())))
-    :next if session.current.season == :spring => session.play(:leave_spring)
+    :next if session.current.season == :spring => session.leave_spring()
     :next => session.follow_draft()
   }
 }

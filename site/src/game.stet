@@ -79,6 +79,10 @@ pub fn Game.has_free_draw(self) -> Bool {
   @can_draw() and @winter.forage.bag.has_moss() and @winter.forage.warning() is not :risky(_, _)
 }
 
+pub fn Game.has_risky_draw(self) -> Bool {
+  @can_draw() and @winter.forage.warning() is :risky(_, _)
+}
+
 pub fn Game.draw(edit self, pick: Int) {
   require @can_draw() and 0 <= pick < @winter.forage.bag.total()
   claim (@season == :spring) == @winter.forage.is_disaster()

@@ -1,4 +1,4 @@
-import test_tabs { BrowserTab, css, open_tab }
+import test_tabs { BrowserTab, css, open_tab, wait }
 
 // Its first winter's draws are owl, sprig, sprig, cushion, sprig, tunnel, owl, owl, sprig, sprig,
 // cushion and owl.
@@ -10,9 +10,12 @@ pub fn open_game(tundra: Int = eventful_tundra) -> BrowserTab {
   tab
 }
 
+// Draws as a player does who stops to read the warning before each risk.
 pub fn draw(tab: BrowserTab, times: Int) {
   for _ in 0..times {
-    tab.click(if tab.is_visible("Risk a draw") { "Risk a draw" } else { "Draw" })
+    is_risky = tab.is_visible("Risk a draw")
+    if is_risky { wait(500ms) }
+    tab.click(if is_risky { "Risk a draw" } else { "Draw" })
   }
 }
 

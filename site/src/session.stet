@@ -6,6 +6,9 @@ import ./summer { Plan }
 
 const time_between_draws = 220ms
 
+// This outlasts a double click, a double tap or a key that's struck twice.
+const time_to_see_warning = 500ms
+
 // `earlier_best` leaves out the game in the journal, whose score is worked out from its moves.
 data Saved { journal: Journal, earlier_best: Size = 0 }
 Saved is Json
@@ -14,6 +17,9 @@ var first_tundra = random_tundra()
 
 // The summer's plan that the player is looking at, and hasn't yet confirmed.
 pub var draft: Plan? = none
+
+// The game as it stands, once it has been on the screen for long enough to see its warning.
+var settled: Journal? = none
 
 live saved = storage.slot(
   "lemming-year",
@@ -27,6 +33,16 @@ pub live is_under_way = @current.season != :over and not @saved.value.journal.mo
 pub live is_new_best = @current.season == :over and @current.score() > @saved.value.earlier_best
 pub live best = if @is_new_best { @current.score() } else { @saved.value.earlier_best }
 
+// Whether the next draw is a risk that the player hasn't yet had time to see.
+pub live is_risk_unseen = @current.has_risky_draw() and @settled != @saved.value.journal
+
+task settle {
+  restart on @saved.value.journal
+
+  await sleep(time_to_see_warning)
+  @settled = @saved.value.journal
+}
+
 fn random_tundra() -> Tundra { 1 + Random.below(last_tundra) }
 
 pub fn start(chosen: Tundra?) {
@@ -38,7 +54,7 @@ pub fn start(chosen: Tundra?) {
 }
 
 // The move is dropped if another tab has just made one, since it was chosen without seeing that.
-pub fn play(move: Move) {
+fn play(move: Move) {
   seen = @saved.value.journal
   @saved.change(it => if it.journal == seen { it.journal.add(move) })
 }
@@ -52,9 +68,9 @@ pub fn follow_draft() {
   play(:follow(plan))
 }
 
-// A draw by hand is ignored during a run, since it might be the first risky one, taken unseen.
+// A draw by hand is ignored during a run, or if it would take a risk unseen.
 pub fn draw() {
-  if not draw_while_safe.running { play(:draw) }
+  if not draw_while_safe.running and not @is_risk_unseen { play(:draw) }
 }
 
 pub action draw_while_safe() {
@@ -70,6 +86,8 @@ pub fn go_home() {
   draw_while_safe.stop()
   play(:go_home)
 }
+
+pub fn leave_spring() { play(:leave_spring) }
 
 fn drop_intentions() {
   @draft = none

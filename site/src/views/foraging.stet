@@ -28,7 +28,7 @@ pub view Foraging(current: Game) {
     <NoticeBox notice={if @is_winter { warning_notice(@now) } else { spring_notice(@now) }}>
       // This isn't where the other buttons are, so a hurried click can't skip the news.
       if not @is_winter {
-        <button class="big primary" autofocus on.click={session.play(:leave_spring)}>
+        <button class="big primary" autofocus on.click={session.leave_spring()}>
           if current.year() == years_in_game { "See the result" } else { "On to summer" }
         </button>
       }
@@ -38,14 +38,16 @@ pub view Foraging(current: Game) {
 }
 
 view Moves(current: Game) {
-  live is_risky = current.can_draw() and current.winter.forage.warning() is :risky(_, _)
+  live is_risky = current.has_risky_draw()
   live is_running = session.draw_while_safe.running
 
   <div class="moves">
+    // While a warning is new this is only aria-disabled, so that it keeps the focus.
     <button
       class="big primary"
       class.risky={@is_risky}
       disabled={@is_running or not current.can_draw()}
+      aria-disabled={session.is_risk_unseen}
       on.click={session.draw()}
     >
       if @is_risky { "Risk a draw" } else { "Draw" }
