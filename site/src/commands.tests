@@ -1,5 +1,5 @@
 import test_tabs { wait }
-import ./helpers { bag_counts, heading, open_game, open_summer }
+import ./helpers { bag_counts, draw, heading, open_game, open_summer, tokens_drawn }
 
 with test_tabs
 
@@ -18,6 +18,24 @@ test "keys pressed during a run don't take a risk" {
   for _ in 0..12 { tab.press("d") }
   wait(5s)
   expect tab.is_visible("10 tokens")
+}
+
+// The repeats are slow, so that it isn't the wait for a new warning that stops them.
+test "a held key draws only once" {
+  (key, before) = (each("d", "enter"), each(0, 7))
+  tab = open_game()
+  draw(tab, before)
+  tab.focus("Draw")
+  tab.key_down(key)
+  for _ in 0..3 {
+    wait(1s)
+    tab.key_repeat(key)
+  }
+
+  tab.key_up(key)
+  expect tokens_drawn(tab) == before + 1
+  tab.press(key)
+  expect tokens_drawn(tab) == before + 2
 }
 
 test "a winter key leaves the summer's plan alone" {

@@ -24,6 +24,8 @@ pub fn shown(tab: BrowserTab, selector: Str) -> Text { tab.texts(css(selector)).
 // Sprigs, cushions, tunnels and owls.
 pub fn bag_counts(tab: BrowserTab) -> Text { shown(tab, ".bag b") }
 
+pub fn tokens_drawn(tab: BrowserTab) -> Int { tab.count(css(".tray li")) }
+
 pub fn heading(tab: BrowserTab) -> Text { shown(tab, ".turn h2") }
 
 // Opens the first summer, with 33 lemmings.

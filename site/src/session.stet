@@ -1,6 +1,7 @@
 // The game that's being played. It's kept in the browser, and is the same in every tab.
 import json { Json }
 import storage
+import ./game { Game }
 import ./journal { Journal, Move, Tundra, last_tundra }
 import ./summer { Plan }
 
@@ -30,8 +31,8 @@ live saved = storage.slot(
 pub live current = @saved.value.journal.replay()
 pub live tundra = @saved.value.journal.tundra
 pub live is_under_way = @current.season != :over and not @saved.value.journal.moves.is_empty()
-pub live is_new_best = @current.season == :over and @current.score() > @saved.value.earlier_best
-pub live best = if @is_new_best { @current.score() } else { @saved.value.earlier_best }
+pub live best = best_score(@current, @saved.value.earlier_best)
+pub live is_new_best = @best > @saved.value.earlier_best
 
 // Whether the next draw is a risk that the player hasn't yet had time to see.
 pub live is_risk_unseen = @current.has_risky_draw() and @settled != @saved.value.journal
@@ -45,11 +46,18 @@ task settle {
 
 fn random_tundra() -> Tundra { 1 + Random.below(last_tundra) }
 
+// Only a finished game counts.
+fn best_score(latest: Game, earlier_best: Size) -> Size {
+  if latest.season == :over { max(latest.score(), earlier_best) } else { earlier_best }
+}
+
+// The best score comes from the newest save, which this tab may not have heard of yet.
 pub fn start(chosen: Tundra?) {
   drop_intentions()
-  @saved.set(Saved {
-    journal: Journal { tundra: chosen else random_tundra() },
-    earlier_best: @best,
+  fresh = Journal { tundra: chosen else random_tundra() }
+  @saved.change(it => {
+    it.earlier_best = best_score(it.journal.replay(), it.earlier_best)
+    it.journal = fresh
   })
 }
 

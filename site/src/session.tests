@@ -1,9 +1,7 @@
 import test_tabs { BrowserTab, css, open_tab, wait }
-import ./helpers { open_game }
+import ./helpers { heading, open_game, shown, tokens_drawn }
 
 with test_tabs
-
-fn tokens_drawn(tab: BrowserTab) -> Int { tab.count(css(".tray li")) }
 
 type Input = mouse | finger | key(Text)
 
@@ -59,4 +57,39 @@ test "a warning that another tab's draw brought up gets its time too" {
   helpers.draw(open_tab("/"), 1)
   first.press("d")
   expect tokens_drawn(first) == 8
+}
+
+// Saves as another tab would, just before this one hears of it or while it's frozen.
+fn save_unheard(tab: BrowserTab, moves: List<Move>, earlier_best: Size = 0) {
+  journal = Journal { tundra: helpers.eventful_tundra, moves }
+  tab.store(:local, "lemming-year", json.encode(Saved { journal, earlier_best }), is_heard: false)
+}
+
+test "a move is dropped if another tab has just made one" {
+  tab = open_game()
+  helpers.draw(tab, 7)
+  save_unheard(tab, List.filled(8, Move.draw))
+  expect shown(tab, ".notice strong") == "The next draw is safe"
+  tab.click(each("Draw", "Draw while it's safe", "Go home"))
+  wait(5s)
+  expect heading(tab) == "Winter 1" and tokens_drawn(tab) == 8
+
+  // This tab has now caught up, and can play on.
+  helpers.draw(tab, 1)
+  tab.reload()
+  expect tokens_drawn(tab) == 9
+}
+
+test "a new game keeps a best score that another tab has just made" {
+  var moves: List<Move> = [:go_home, :leave_spring]
+  for _ in 0..9 { moves.extend([:follow(:dig), :go_home, :leave_spring]) }
+
+  // That game scores 2.
+  (earlier_best, expected) = each((0, "2"), (700, "700"))
+  tab = open_game()
+  save_unheard(tab, moves, earlier_best: earlier_best)
+  tab.click("New game")
+  tab.click("Start")
+  tab.reload()
+  expect heading(tab) == "Winter 1" and shown(tab, ".best") == expected
 }

@@ -41,3 +41,13 @@ test "the best score is that of the best finished game" {
   expect shown(tab, ".best, .total") == "5 | 2 lemmings"
   expect not shown(tab, ".result").contains("Your best yet")
 }
+
+test "a new game starts over a save that can't be read, or when nothing can be saved" {
+  tab = open_game(tundra: each(-5, 9))
+  tab.set_storage_full(each(false, true))
+  tab.click("New game")
+  tab.type("Tundra number", "2")
+  tab.click("Start")
+  draw(tab, 6)
+  expect bag_counts(tab) == "7 | 2 | 0 | 3"
+}
