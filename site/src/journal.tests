@@ -25,3 +25,80 @@ test "over many tundras, each token comes first about as often as the bag says" 
     expect (firsts.count(it => it == token) - expected).abs() < 50
   }
 }
+
+// The game before each draw of all ten winters. The owls are left for last, so each winter is long.
+fn every_turn() -> List<Game> {
+  var turns = List<Game>(), game = Game()
+  while game.season != :over {
+    while game.can_draw() {
+      turns.push(game)
+      game.draw(0)
+    }
+
+    if game.season == :winter { game.go_home() }
+    game.leave_spring()
+    if game.can_follow(:dig) { game.follow(:dig) }
+  }
+
+  turns
+}
+
+const sampled_tundras = 1000
+
+fn sample_picks(turn: Game) -> List<Int> {
+  List.filled_by(sampled_tundras, i => next_pick(turn, i + 1))
+}
+
+test "every token is about as likely as any other, at each draw of each winter" {
+  for turn in every_turn() {
+    tokens = turn.winter.forage.bag.total()
+    var times = List.filled(tokens, 0)
+    for pick in sample_picks(turn) { times[pick] += 1 }
+
+    // This allows five standard deviations.
+    expected = F64(sampled_tundras) / F64(tokens)
+    expect times.all(count => (F64(count) - expected).abs() < 5.0 * expected.sqrt())
+  }
+}
+
+// For each tundra, -1 if the pick is in the bag's first half, 1 in its second, and 0 in the middle.
+fn sample_sides(turn: Game) -> List<Int> {
+  last_pick = turn.winter.forage.bag.total() - 1
+  sample_picks(turn).map(pick => (2 * pick - last_pick).clamp(-1, 1))
+}
+
+test "no draw shares its luck with another, in the same winter or a different one" {
+  set_time_limit(120s)
+  sides = every_turn().map(sample_sides)
+  for later, mine in sides {
+    for other in sides[..later] {
+      var agreement = 0
+      for i, side in mine { agreement += side * other[i] }
+
+      // Chance gives 0 with a standard deviation of 32, and shared luck gives nearly 1000.
+      expect agreement.abs() < 160
+    }
+  }
+}
+
+test "no two tundras have the same luck" {
+  turns = every_turn()
+  var seen = Set<List<Int>>()
+  for tundra in 1..=last_tundra { seen.add(turns[..12].map(turn => next_pick(turn, tundra))) }
+  expect seen.size == last_tundra
+}
+
+// Saved games and friends' tundra numbers rely on these, which were recorded from the first
+// version.
+test "a tundra goes on giving the draws that it always has" {
+  var moves = List<Move>()
+  for _ in 0..10 {
+    moves += List.filled(6, Move.draw) + [:go_home, :leave_spring, :follow(:dig)]
+  }
+
+  game = Journal { tundra: 404, moves }.replay()
+  winters = game.past.map(year => year.winter) + [game.winter]
+  initials = winters.map(it => it.forage.drawn.map(token => token.name.first_bytes(1)).join(""))
+  expect initials.join(" ")
+    == "sosccc scstso ostoos osstot stssts oststo ssooct ssttto ssctso ssotso"
+}
