@@ -72,7 +72,12 @@ pub fn Game.next_bag(self, plan: Plan?) -> Bag {
   if plan is some(chosen) { chosen.bag_after(refilled, @winter.spring_colony()) } else { refilled }
 }
 
-pub fn Game.can_draw(self) -> Bool { @season == :winter and @winter.forage.can_draw() }
+pub fn Game.can_draw(self) -> Bool {
+  // In winter, only an empty bag stops the player.
+  claim result == (@season == :winter and @winter.forage.bag.total() > 0)
+
+  @season == :winter and @winter.forage.can_draw()
+}
 
 // Whether another draw is a foregone choice, with something to gain and nothing to lose.
 pub fn Game.has_free_draw(self) -> Bool {
@@ -85,8 +90,18 @@ pub fn Game.has_risky_draw(self) -> Bool {
 
 pub fn Game.draw(edit self, pick: Int) {
   require @can_draw() and 0 <= pick < @winter.forage.bag.total()
-  claim (@season == :spring) == @winter.forage.is_disaster()
-  claim if old @has_free_draw() { @season == :winter }
+  spec before = old @winter.forage
+
+  // The token that was picked comes out, so `counts_are_the_odds` holds for a game's draws.
+  claim @winter.forage.drawn == before.drawn + [before.bag.token_at(pick)]
+
+  // Nothing but the foraging changes.
+  claim @winter.forage.packed == before.packed
+  claim @winter.colony == old @winter.colony and @past == old @past
+
+  // Only a disaster ends the winter, and only a risky draw can be one.
+  claim @season == if @winter.forage.is_disaster() { Season.spring } else { Season.winter }
+  claim if old @has_free_draw() or not old @has_risky_draw() { @season == :winter }
   claim @next_owls() == old @next_owls()
 
   @winter.forage.draw(pick)
@@ -95,12 +110,15 @@ pub fn Game.draw(edit self, pick: Int) {
 
 pub fn Game.go_home(edit self) {
   require @season == :winter
+  claim @season == :spring and @winter == old @winter and @past == old @past
 
   @season = :spring
 }
 
 pub fn Game.leave_spring(edit self) {
   require @season == :spring
+  claim @season is :summer | :over
+  claim @winter == old @winter and @past == old @past
 
   @season = if @year() == years_in_game { :over } else { :summer }
 }
@@ -111,6 +129,10 @@ pub fn Game.can_follow(self, plan: Plan) -> Bool {
 
 pub fn Game.follow(edit self, plan: Plan) {
   require @can_follow(plan)
+
+  // The year goes on record as it was played, and the next begins with every token in the bag.
+  claim @past == old @past + [Year { winter: old @winter, plan }]
+  claim @season == :winter and @winter.forage.drawn.is_empty()
 
   // The forecast comes true, whatever the plan.
   claim @winter.forage.bag.owls == old @next_owls()

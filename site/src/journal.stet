@@ -2,7 +2,7 @@
 // take back a draw, and no saved text, however it was edited, can give a game that breaks a rule.
 import json { Json }
 import random
-import ./game { Game }
+import ./game { Game, Year }
 import ./summer { Plan }
 
 pub const last_tundra = 9999
@@ -41,6 +41,14 @@ fn is_allowed(move: Move, game: Game) -> Bool {
 
 fn make(move: Move, edit game: Game, tundra: Tundra) {
   proved require is_allowed(move, game)
+  spec before = old game.winter.forage
+  claim match move {
+    :draw =>
+      game.winter.forage.drawn == before.drawn + [before.bag.token_at(next_pick(old game, tundra))]
+    :go_home => game.season == :spring and game.winter == old game.winter
+    :leave_spring => game.season is :summer | :over and game.winter == old game.winter
+    :follow(plan) => game.past == old game.past + [Year { winter: old game.winter, plan }]
+  }
 
   match move {
     :draw => game.draw(next_pick(game, tundra))
