@@ -14,7 +14,27 @@ pub data Census {
   plan: Plan?,
 }
 
+spec fn reports(row: Census, year: Int, played: Winter, has_ended: Bool, plan: Plan?) -> Bool {
+  row.year == year
+    and row.autumn == played.colony
+    and row.owls == played.forage.packed.owls
+    and row.moss == played.forage.moss()
+    and row.is_disaster == played.forage.is_disaster()
+    and row.plan == plan
+    and if has_ended { row.spring == played.spring_colony() } else { row.spring is none }
+}
+
 pub fn history(current: Game) -> List<Census> {
+  claim result.size == current.past.size + 1
+  claim every i, year in current.past { reports(result[i], i + 1, year.winter, true, year.plan) }
+  claim reports(
+    result[current.past.size],
+    result.size,
+    current.winter,
+    current.season != :winter,
+    none,
+  )
+
   var rows = List<Census>()
   for i, year in current.past {
     rows.push(Census { ..census_of(year.winter, i + 1), plan: year.plan })

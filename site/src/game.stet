@@ -32,7 +32,10 @@ pub type Game {
     :over => @past.size == 9
   }
 
-spec fn is_first(winter: Winter) -> Bool { winter.colony == 18 and winter.forage.packed.owls == 4 }
+spec fn is_first(winter: Winter) -> Bool {
+  winter.colony == 18
+    and winter.forage.packed == Bag { sprigs: 10, cushions: 3, tunnels: 1, owls: 4 }
+}
 
 spec fn follows(last: Year, next: Winter) -> Bool {
   spring = last.winter.spring_colony()
@@ -56,7 +59,12 @@ pub fn Game.colony(self) -> Colony {
 
 pub fn Game.sent_away(self) -> Int { @past.sum(year => year.plan.leavers()) }
 
-pub fn Game.score(self) -> Int { @sent_away() + @colony() }
+pub fn Game.score(self) -> Int {
+  spec at_home = if @season == :winter { @winter.colony } else { @winter.spring_colony() }
+  claim result == @past.sum(year => year.plan.leavers()) + at_home
+
+  @sent_away() + @colony()
+}
 
 // These were settled by this autumn's count, so nothing that the player does now can change them.
 pub fn Game.next_owls(self) -> Size { owls_after(@winter.colony) }
@@ -124,6 +132,11 @@ pub fn Game.leave_spring(edit self) {
 }
 
 pub fn Game.can_follow(self, plan: Plan) -> Bool {
+  // Every summer has a way on, and only leavers that can't be spared are refused.
+  claim result
+    == (@season == :summer
+      and if plan is :send(leavers) { 0 < leavers and @colony() - leavers >= 2 } else { true })
+
   @season == :summer and plan.suits(@winter.spring_colony())
 }
 
@@ -133,6 +146,9 @@ pub fn Game.follow(edit self, plan: Plan) {
   // The year goes on record as it was played, and the next begins with every token in the bag.
   claim @past == old @past + [Year { winter: old @winter, plan }]
   claim @season == :winter and @winter.forage.drawn.is_empty()
+
+  // The bag and the colony are the ones that the summer previewed.
+  claim @winter.forage.bag == old @next_bag(plan) and @winter.colony == old @next_colony(plan)
 
   // The forecast comes true, whatever the plan.
   claim @winter.forage.bag.owls == old @next_owls()

@@ -14,6 +14,8 @@ pub fn Plan.suits(self, colony: Colony) -> Bool {
 }
 
 pub fn Plan.leavers(self) -> Int {
+  claim self == :send(result) or (self is :breed | :dig and result == 0)
+
   if self is :send(leavers) { leavers } else { 0 }
 }
 
@@ -33,6 +35,11 @@ pub fn Plan.rests_moss(self, colony: Colony) -> Bool { @leavers() * 2 >= colony 
 
 pub fn Plan.bag_after(self, bag: Bag, colony: Colony) -> Bag {
   claim result.owls == bag.owls
+  claim result.sprigs == bag.sprigs - Int(self == :breed and bag.sprigs > 0)
+  claim result.tunnels == bag.tunnels + Int(self == :dig)
+
+  // A cushion grows if at least as many leave as stay.
+  claim result.cushions == bag.cushions + Int(@leavers() >= colony - @leavers())
 
   match self {
     :breed => Bag { ..bag, sprigs: max(bag.sprigs - 1, 0) }

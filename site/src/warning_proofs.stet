@@ -2,6 +2,7 @@
 // says with what a draw then does.
 import ./bag { counts_are_the_odds }
 import ./forage { Forage }
+import ./winter { Winter }
 
 fn after_draw(take forage: Forage, pick: Int) -> Forage {
   if forage.can_draw() and 0 <= pick < forage.bag.total() { forage.draw(pick) }
@@ -28,6 +29,22 @@ pub proof fn spare_owls_count_down(before: Forage, pick: Int, spare: Int) {
     :safe(left) => left == spare - 1 and left > 0
     :risky(_, _) => spare == 1
   }
+}
+
+// Moss leaves the number of spare owls alone, and a tunnel adds one.
+pub proof fn only_a_tunnel_adds_a_spare_owl(before: Forage, pick: Int, spare: Int) {
+  require before.can_draw() and before.warning() == :safe(spare)
+  require 0 <= pick < before.bag.total()
+
+  spec after = after_draw(before, pick).warning()
+  claim if before.bag.token_at(pick) is :sprig | :cushion { after == :safe(spare) }
+  claim if before.bag.token_at(pick) == :tunnel { after == :safe(spare + 1) or after == :clear }
+}
+
+// These are the lemmings that the warning says one more owl would leave.
+pub proof fn a_disaster_leaves_the_survivors(before: Winter, pick: Int) {
+  spec after = Winter { ..before, forage: after_draw(before.forage, pick) }
+  claim if after.forage.is_disaster() { after.spring_colony() == before.survivors() }
 }
 
 pub proof fn stated_odds_are_exact(before: Forage, fatal: Int, total: Int) {
