@@ -18,45 +18,80 @@ type Scorekeeper {
   owls: List<Text> = [],
 }
 
-fn draw_and_look(tab: BrowserTab) -> Int {
-  draw(tab, 1)
-  label = tab.attribute(css(".tray li:last-child"), "aria-label") else panic("nothing was drawn")
-  token_names.find_where(name => label.lower_ascii().ends_with(name)) else panic("unknown token")
+// The scorekeeper's count of one winter. `left` is in the order of `token_names`.
+type Tally { autumn: Int, left: List<Int>, moss: Int = 0, out: Int = 0, unused: Int = 0 }
+
+fn Tally.nests(self) -> Int { (@autumn + 5) / 6 }
+
+fn Tally.spring(self) -> Int {
+  @nests() * if @out == 3 { 2 } else { 2 + @moss }
 }
 
-// Draws up to nine tokens, whatever the risk. Returns the moss, and whether it was lost.
-fn gather(tab: BrowserTab, take left: List<Int>) -> (Int, Bool) {
-  var moss = 0, danger = 0
-  for _ in 0..9 {
-    expect bag_counts(tab) == left.map(count => "{count}").join(" | ")
-    warning = shown(tab, ".notice strong")
-    if danger + left[3] < 3 {
-      expect warning == "All clear"
-    } else if danger < 2 {
-      expect warning == "The next draw is safe"
-    } else {
-      expect warning.starts_with("{left[3]} in {left.sum()} chance of disaster")
-    }
+fn Tally.draw_and_count(edit self, tab: BrowserTab) {
+  draw(tab, 1)
+  label = tab.attribute(css(".tray li:last-child"), "aria-label") else panic("nothing was drawn")
+  kind =
+    token_names.find_where(name => label.lower_ascii().ends_with(name)) else panic("unknown token")
+  expect (label == "Canceled owl") == (token_names[kind] == "owl" and @unused > 0)
+  @left[kind] -= 1
+  match token_names[kind] {
+    "sprig" => @moss += 1
+    "cushion" => @moss += 2
+    "tunnel" => @unused += 1
+    "owl" if @unused > 0 => @unused -= 1
+    else => @out += 1
+  }
+}
 
-    kind = draw_and_look(tab)
-    left[kind] -= 1
-    moss += [1, 2, 0, 0][kind]
-    danger += [0, 0, -1, 1][kind]
-    if danger == 3 { break }
+fn Tally.check_counts(self, tab: BrowserTab) {
+  expect bag_counts(tab) == @left.map(count => "{count}").join(" | ")
+  var to_hold = 0
+  while @nests() * (2 + to_hold) < @autumn { to_hold += 1 }
+  change = if @spring() < @autumn { "−{@autumn - @spring()}" } else { "+{@spring() - @autumn}" }
+  expect shown(tab, ".turn dd")
+    == "{@out} of 3 | {@unused} | {@moss} ({to_hold} to break even) | {@spring()} ({change})"
+}
+
+fn Tally.check_warning(self, tab: BrowserTab) {
+  [headline, detail, button] = tab.texts(css(".notice strong, .notice p, .moves .primary")) else {
+    panic("there's no warning")
   }
 
-  (moss, danger == 3)
+  spare = 2 - @out + @unused
+  tunnels = @unused.with_noun("unused tunnel", "unused tunnels")
+  expect detail.starts_with("{@out.with_noun("owl", "owls")} out, {tunnels}.")
+  if @left[3] <= spare {
+    expect headline == "All clear" and button == "Draw"
+  } else if spare > 0 {
+    expect headline == "The next draw is safe" and button == "Draw"
+    expect detail.contains("You can survive {spare} more")
+  } else {
+    expect headline.starts_with("{@left[3]} in {@left.sum()} chance of disaster")
+    expect detail.contains("leaves you with {2 * @nests()} lemmings.") and button == "Risk a draw"
+  }
+}
+
+// Draws up to nine tokens, whatever the risk.
+fn Tally.gather(edit self, tab: BrowserTab) {
+  @check_counts(tab)
+  for _ in 0..9 {
+    @check_warning(tab)
+    @draw_and_count(tab)
+    @check_counts(tab)
+    if @out == 3 { break }
+  }
 }
 
 fn Scorekeeper.play_winter(edit self, tab: BrowserTab, year: Int) {
   (autumn, owls) = (@colony, @packed[3])
   coming = if year < 10 { "{4 + autumn / 10} owls" } else { "The end" }
   expect shown(tab, ".forecast b") == "{owls} owls | {coming}"
-  (moss, is_lost) = gather(tab, @packed)
+  var tally = Tally { autumn, left: @packed }
+  tally.gather(tab)
   end_winter(tab)
-  @colony = (autumn + 5) / 6 * (if is_lost { 2 } else { 2 + moss })
+  @colony = tally.spring()
   @packed[3] = 4 + autumn / 10
-  harvest = if is_lost { "{moss} lost" } else { "{moss}" }
+  harvest = if tally.out == 3 { "{tally.moss} lost" } else { "{tally.moss}" }
   @ledger.extend(["{year}", "{autumn}", "{owls}", harvest, "{@colony}"])
   @springs.push("{@colony}")
   @owls.push("{owls}")
