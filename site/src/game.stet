@@ -89,10 +89,16 @@ pub fn Game.can_draw(self) -> Bool {
 
 // Whether another draw is a foregone choice, with something to gain and nothing to lose.
 pub fn Game.has_free_draw(self) -> Bool {
+  spec left = @winter.forage.bag
+  claim result == (@season == :winter and left.sprigs + left.cushions > 0 and not @has_risky_draw())
+
   @can_draw() and @winter.forage.bag.has_moss() and @winter.forage.warning() is not :risky(_, _)
 }
 
 pub fn Game.has_risky_draw(self) -> Bool {
+  spec now = @winter.forage
+  claim result == (@season == :winter and now.owls_out == 2 and now.unused_tunnels == 0 and now.bag.owls > 0)
+
   @can_draw() and @winter.forage.warning() is :risky(_, _)
 }
 

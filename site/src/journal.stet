@@ -25,12 +25,27 @@ pub fn Journal.replay(self) -> Game {
   game
 }
 
-// A move that isn't allowed now, such as the second of a double click, is ignored.
+// A move that isn't allowed now, such as going home twice, is ignored.
 pub fn Journal.add(edit self, move: Move) {
+  claim @tundra == old @tundra
+  claim if is_allowed(move, old @replay()) {
+    @moves == old @moves + [move]
+  } else {
+    @moves == old @moves
+  }
+
   if is_allowed(move, @replay()) { @moves.push(move) }
 }
 
 fn is_allowed(move: Move, game: Game) -> Bool {
+  // No move that the rules allow is refused.
+  claim result == match (game.season, move) {
+    (:winter, :draw) => game.winter.forage.bag.total() > 0
+    (:summer, :follow(:send(leavers))) => 1 <= leavers <= game.colony() - 2
+    (:winter, :go_home) | (:spring, :leave_spring) | (:summer, :follow(_)) => true
+    else => false
+  }
+
   match move {
     :draw => game.can_draw()
     :go_home => game.season == :winter
