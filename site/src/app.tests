@@ -1,9 +1,11 @@
 // Whole games, played through the page. A scorekeeper follows along from the tokens in the tray,
 // with sums of its own that share no code with the rules, and checks what the page says.
+import json
 import test_tabs { BrowserTab, css, wait }
 import ./helpers {
   bag_counts, begin_winter, draw, end_winter, idle_through_game, open_game, pick, shown,
 }
+import ./journal { Journal }
 
 with test_tabs
 
@@ -141,6 +143,29 @@ test "every figure in a whole game agrees with the scorekeeper's" {
   copied = tab.copied() else panic("nothing was copied")
   expect copied.starts_with("Lemming Year, tundra {tundra}: ")
   expect copied.ends_with(" {score} lemmings")
+}
+
+// Plays to the last winter without a risk, digging for four summers and then breeding.
+fn boom_on(tundra: Int) -> Journal {
+  var played = Journal { tundra }
+  for year in 1..=9 {
+    while played.replay().has_free_draw() { played.add(:draw) }
+    played.moves.extend([:go_home, :leave_spring, :follow(if year <= 4 { :dig } else { :breed })])
+  }
+
+  played
+}
+
+test "the bag and the forecast list every owl, when there are more than the scene has room for" {
+  played = boom_on(7)
+  last_year = played.replay().past.last() else panic("no year was played")
+  owls = 4 + last_year.winter.colony / 10
+  tab = open_game()
+  tab.store(:local, "lemming-year", "\{\"journal\":{json.encode(played)}}")
+  expect tab.count(css(".flying")) < owls
+  expect shown(tab, ".bag .owl b") == "{owls}"
+  expect shown(tab, ".forecast b") == "{owls} owls | The end"
+  expect shown(tab, ".owls [data-year='10'] text") == "{owls}"
 }
 
 test "every screen fits a small phone" {

@@ -1,5 +1,5 @@
 import test_tabs { wait }
-import ./helpers { bag_counts, draw, heading, open_game, open_summer, tokens_drawn }
+import ./helpers { bag_counts, draw, heading, open_game, open_summer, shown, tokens_drawn }
 
 with test_tabs
 
@@ -12,10 +12,24 @@ test "a whole year can be played from the keyboard" {
   expect tab.is_visible("24 lemmings in 4 nests. Each moss feeds 4 young.")
 }
 
+test "each plan has its own key" {
+  (key, counts, totals) = each(
+    ("1", "9 | 3 | 1 | 5", "66 | 0 | 66"),
+    ("2", "10 | 3 | 2 | 5", "33 | 0 | 33"),
+    ("3", "10 | 4 | 1 | 5", "16 | 17 | 33"),
+  )
+  tab = open_summer()
+
+  // The first "n" does nothing, since no plan has been chosen.
+  for pressed in ["n", key, "n"] { tab.press(pressed) }
+  expect bag_counts(tab) == counts and shown(tab, ".masthead dd") == "2 of 10 | {totals}"
+}
+
 test "keys pressed during a run don't take a risk" {
   tab = open_game()
   tab.press("s")
   for _ in 0..12 { tab.press("d") }
+  expect tokens_drawn(tab) == 1
   wait(5s)
   expect tab.is_visible("10 tokens")
 }

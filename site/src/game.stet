@@ -97,7 +97,8 @@ pub fn Game.has_free_draw(self) -> Bool {
 
 pub fn Game.has_risky_draw(self) -> Bool {
   spec now = @winter.forage
-  claim result == (@season == :winter and now.owls_out == 2 and now.unused_tunnels == 0 and now.bag.owls > 0)
+  claim result
+    == (@season == :winter and now.owls_out == 2 and now.unused_tunnels == 0 and now.bag.owls > 0)
 
   @can_draw() and @winter.forage.warning() is :risky(_, _)
 }

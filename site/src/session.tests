@@ -80,6 +80,13 @@ test "a move is dropped if another tab has just made one" {
   expect tokens_drawn(tab) == 9
 }
 
+test "a move is dropped if another tab has just started a new game" {
+  tab = open_game(tundra: 9)
+  save_unheard(tab, [])
+  tab.click("Draw")
+  expect tokens_drawn(tab) == 0
+}
+
 test "a new game keeps a best score that another tab has just made" {
   var moves: List<Move> = [:go_home, :leave_spring]
   for _ in 0..9 { moves.extend([:follow(:dig), :go_home, :leave_spring]) }
