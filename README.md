@@ -28,30 +28,59 @@ It's written in Stet, whose pages are experimental. This one has only been tried
   how the brief's "last year's colony" is read here, so a boom gets one winter's grace.
 - The score is the lemmings sent away, plus those at home in the tenth spring.
 
+The page also keeps a player from moving blind:
+
+- A risky draw is ignored until its warning has shown for half a second, whether it comes from a
+  click, a tap or a key. Its button is dimmed meanwhile. Safe draws never wait.
+- A held key counts once, and "Draw while it's safe" stops before the first risk.
+- A move is dropped if another tab has changed the game and this one hasn't yet shown that. A new
+  game keeps the best score, whichever tab made it.
+
 ## What's proved
 
-These are about the code of the rules, for calls that return. No proof covers what the page draws.
+These are about the code of the rules, for calls that return. No proof covers what the page draws
+or says, or what a click or a key does.
 
 - **The bag is exact.** Each token that began the winter is either counted in the bag or has been
-  drawn. Of the possible picks, each kind comes out for just as many as its count.
+  drawn. Of the possible picks, each kind comes out for just as many as its count, and a draw in a
+  game takes the token of its pick. That the picks are even is only tested.
 - **The owls follow the rule above** in every winter, and no draw or plan changes next winter's
   forecast.
 - **The warning is true.** No disaster comes without a warning of risk. "2 in 11" means that just 2
   of the 11 possible picks are a disaster. The owls that you're told you can survive run out just
-  as the risk begins, and "All clear" lasts for the rest of the winter.
+  as the risk begins, and only a tunnel adds to them. "All clear" lasts for the rest of the winter.
+  Putting those figures into words, and the percentage, are only tested.
 - It's a disaster exactly when three more owls than tunnels have been drawn, and that ends the
   winter. The spring colony is 2 for each nest, and 1 more in each for every moss if there was no
-  disaster. A disaster never makes a colony grow, and no summer plan lowers the score.
+  disaster. A disaster never makes a colony grow, and going home keeps all that was drawn.
+- The first colony and bag, what each plan does to them, and the score are as the rules say. No
+  summer plan lowers the score.
+- A move is accepted just when the rules allow it. Replaying a whole save, move after move, is only
+  tested.
+- The rows behind the chart and the table have each year's counts as it was played. Plotting them
+  is only tested.
 - The game can't be over before the tenth winter, and there's no eleventh.
 
 ## What's only tested
 
-- That the page shows those numbers, in the bag, the warning, the forecast, the chart, the table
-  and the score. Three whole games are checked against a scorekeeper that has its own sums.
-- That the random picks are even, what each plan does to the moss and the tunnels, and the summer's
-  estimate of next winter's moss.
-- Saving, reloading, two tabs, damaged or full storage, the keys, double clicks, an interrupted run
-  of draws, fitting a phone, and that nothing panics.
+- That the page shows those numbers, in the bag, the gauges, the warning, the forecast, the chart,
+  the table and the score. Three whole games are checked against a scorekeeper that has its own sums.
+- The warning's words, against what the owls then do, for up to 15 owls and 10 tunnels, and for
+  colonies of up to 301.
+- That the picks are even at each draw of a ten-winter game, and that no two of those draws share
+  their luck, over 1,000 tundras. No two tundras have the same picks, and one tundra's draws are
+  recorded, so that a change which would alter saved games is noticed.
+- The rules above against moving blind: double clicks, taps and keys on Draw, held keys, and a tab
+  that's behind. Double clicks are also tried on "Go home" and "Begin winter".
+- The summer's estimate of next winter's moss.
+- Saving, reloading, two tabs, damaged or full storage, the keys, an interrupted run of draws,
+  fitting a phone, and that nothing panics.
+
+## What's checked as it runs
+
+A save is checked each time it's read: one that can't be read gives a fresh game, and a move in it
+that isn't allowed is skipped. Sums are guarded against overflow. The browser has no lock on its
+storage, so if two tabs save within a few milliseconds, one change may be lost.
 
 ## The code
 
