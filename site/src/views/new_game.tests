@@ -51,3 +51,12 @@ test "a new game starts over a save that can't be read, or when nothing can be s
   draw(tab, 6)
   expect bag_counts(tab) == "7 | 2 | 0 | 3"
 }
+
+test "a key that's struck twice on New game leaves the question open" {
+  tab = open_summer()
+  tab.focus("New game")
+  key = each("enter", "space")
+  for _ in 0..2 { tab.press(key) }
+  expect heading(tab) == "Summer 1"
+  expect tab.is_visible("This gives up your colony in year 1.")
+}
