@@ -100,3 +100,46 @@ test "a new game keeps a best score that another tab has just made" {
   tab.reload()
   expect heading(tab) == "Winter 1" and shown(tab, ".best") == expected
 }
+
+// Each of these leaves a game under way, in winter, spring and summer.
+const openings: List<List<Move>> = [[:draw], [:draw, :go_home], [:draw, :go_home, :leave_spring]]
+
+// Opens the game that these moves lead to. In summer it picks the plan with the most controls.
+fn resume(tab: BrowserTab, moves: List<Move>) {
+  save_unheard(tab, moves)
+  tab.reload()
+  tab.press("3")
+}
+
+// A summer's Tab order is the longest, with this many stops.
+const tab_stops = 7
+
+fn tab_to(tab: BrowserTab, stop: Int) {
+  tab.focus("How to play")
+  for _ in 0..stop { tab.press("tab") }
+}
+
+fn saved_journal(tab: BrowserTab) -> Journal {
+  text = tab.stored(:local, "lemming-year") else panic("nothing is saved")
+  json.decode<Saved>(text).journal
+}
+
+test "no control gives up a game under way when its key is struck twice" {
+  set_time_limit(120s)
+  (moves, key) = (openings[each(0..openings.size)], each("enter", "space"))
+  tab = open_game()
+  for stop in 0..tab_stops {
+    resume(tab, moves)
+    tab_to(tab, stop)
+    for _ in 0..2 { tab.press(key) }
+    kept = saved_journal(tab)
+    expect kept.tundra == helpers.eventful_tundra and kept.moves.starts_with(moves)
+  }
+}
+
+test "the tests' walk by Tab reaches a summer's last control" {
+  tab = open_game()
+  resume(tab, [:draw, :go_home, :leave_spring])
+  tab_to(tab, tab_stops - 1)
+  expect tab.is_focused("Begin winter 2")
+}
