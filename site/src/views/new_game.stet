@@ -12,7 +12,8 @@ pub view NewGame(on.close) {
 
   <dialog.Dialog aria-label="Start a new game" on.close={on.close()}>
     <form on.submit={start()}>
-      <h2>"Start a new game"</h2>
+      // The focus starts here, where the second stroke of the key that opened it does nothing.
+      <h2 tabindex="-1" autofocus>"Start a new game"</h2>
       if session.is_under_way {
         <p>"This gives up your colony in year {session.current.year()}."</p>
       }
@@ -31,7 +32,7 @@ pub view NewGame(on.close) {
       </label>
       <footer>
         <button type="button" on.click={on.close()}>"Cancel"</button>
-        <button class="primary" autofocus>"Start"</button>
+        <button class="primary">"Start"</button>
       </footer>
     </form>
   </dialog.Dialog>

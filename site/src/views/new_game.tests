@@ -60,3 +60,10 @@ test "a key that's struck twice on New game leaves the question open" {
   expect heading(tab) == "Summer 1"
   expect tab.is_visible("This gives up your colony in year 1.")
 }
+
+test "a new game can be started from the keyboard" {
+  tab = open_summer()
+  tab.focus("New game")
+  for key in ["enter", "tab", "enter"] { tab.press(key) }
+  expect heading(tab) == "Winter 1" and not tab.is_visible("Start a new game")
+}
