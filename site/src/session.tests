@@ -87,14 +87,17 @@ test "a move is dropped if another tab has just started a new game" {
   expect tokens_drawn(tab) == 0
 }
 
-test "a new game keeps a best score that another tab has just made" {
+// A whole game without a draw, which scores 2.
+fn idle_game() -> List<Move> {
   var moves: List<Move> = [:go_home, :leave_spring]
   for _ in 0..9 { moves.extend([:follow(:dig), :go_home, :leave_spring]) }
+  moves
+}
 
-  // That game scores 2.
+test "a new game keeps a best score that another tab has just made" {
   (earlier_best, expected) = each((0, "2"), (700, "700"))
   tab = open_game()
-  save_unheard(tab, moves, earlier_best: earlier_best)
+  save_unheard(tab, idle_game(), earlier_best: earlier_best)
   tab.click("New game")
   tab.click("Start")
   tab.reload()
@@ -142,4 +145,12 @@ test "the tests' walk by Tab reaches a summer's last control" {
   resume(tab, [:draw, :go_home, :leave_spring])
   tab_to(tab, tab_stops - 1)
   expect tab.is_focused("Begin winter 2")
+}
+
+test "Play again doesn't give up a game that another tab has begun" {
+  tab = open_game()
+  resume(tab, idle_game())
+  save_unheard(tab, [:draw, :go_home])
+  tab.click("Play again")
+  expect heading(tab) == "Spring 1"
 }
