@@ -154,3 +154,21 @@ test "Play again doesn't give up a game that another tab has begun" {
   tab.click("Play again")
   expect heading(tab) == "Spring 1"
 }
+
+test "no control in a tab that's behind changes a game under way in another" {
+  set_time_limit(120s)
+  screens = openings + [idle_game()]
+  moves = screens[each(0..screens.size)]
+  ahead = Journal { tundra: helpers.eventful_tundra, moves: [:draw, :draw] }
+  tab = open_game()
+  for stop in 0..tab_stops {
+    resume(tab, moves)
+    tab_to(tab, stop)
+    is_asking_first = tab.is_focused("New game")
+    if is_asking_first { tab.press("enter") }
+    save_unheard(tab, ahead.moves)
+    if is_asking_first { tab.click("Start") } else { tab.press("enter") }
+    wait(1s)
+    expect saved_journal(tab) == ahead
+  }
+}
