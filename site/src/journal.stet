@@ -25,6 +25,8 @@ pub fn Journal.replay(self) -> Game {
   game
 }
 
+pub fn Journal.is_under_way(self) -> Bool { not @moves.is_empty() and @replay().season != :over }
+
 // A move that isn't allowed now, such as going home twice, is ignored.
 pub fn Journal.add(edit self, move: Move) {
   claim @tundra == old @tundra

@@ -30,7 +30,7 @@ live saved = storage.slot(
 
 pub live current = @saved.value.journal.replay()
 pub live tundra = @saved.value.journal.tundra
-pub live is_under_way = @current.season != :over and not @saved.value.journal.moves.is_empty()
+pub live is_under_way = @saved.value.journal.is_under_way()
 pub live best = best_score(@current, @saved.value.earlier_best)
 pub live is_new_best = @best > @saved.value.earlier_best
 
@@ -51,13 +51,17 @@ fn best_score(latest: Game, earlier_best: Size) -> Size {
   if latest.season == :over { max(latest.score(), earlier_best) } else { earlier_best }
 }
 
-// The best score comes from the newest save, which this tab may not have heard of yet.
-pub fn start(chosen: Tundra?) {
+// This tab may not have heard of the newest save. So the best score comes from that save, and if it
+// has a game under way that the player hasn't seen, that's kept and this returns false.
+pub fn start(chosen: Tundra?) -> ignorable Bool {
   drop_intentions()
+  seen = @saved.value.journal
   fresh = Journal { tundra: chosen else random_tundra() }
   @saved.change(it => {
+    if it.journal != seen and it.journal.is_under_way() { return false }
     it.earlier_best = best_score(it.journal.replay(), it.earlier_best)
     it.journal = fresh
+    true
   })
 }
 

@@ -155,6 +155,17 @@ test "Play again doesn't give up a game that another tab has begun" {
   expect heading(tab) == "Spring 1"
 }
 
+test "Start asks again if another tab has just played on, and then starts" {
+  tab = open_game()
+  tab.click("New game")
+  tab.type("Tundra number", "9")
+  save_unheard(tab, [:go_home, :leave_spring, :follow(:dig)])
+  tab.click("Start")
+  expect tab.is_visible("This gives up your colony in year 2.")
+  tab.click("Start")
+  expect saved_journal(tab) == Journal { tundra: 9 }
+}
+
 test "no control in a tab that's behind changes a game under way in another" {
   set_time_limit(120s)
   screens = openings + [idle_game()]

@@ -5,9 +5,9 @@ import ../session
 pub view NewGame(on.close) {
   var chosen: Tundra? = none
 
+  // If another tab has played on, the dialog stays, and now says what would be given up.
   fn start() {
-    session.start(@chosen)
-    on.close()
+    if session.start(@chosen) { on.close() }
   }
 
   <dialog.Dialog aria-label="Start a new game" on.close={on.close()}>
