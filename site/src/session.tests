@@ -183,3 +183,27 @@ test "no control in a tab that's behind changes a game under way in another" {
     expect saved_journal(tab) == ahead
   }
 }
+
+test "a warning gets its time again when its tundra is played again" {
+  tab = open_game()
+  helpers.draw(tab, 8)
+  wait(1s)
+  start_again(tab)
+  for _ in 0..9 { tab.press("d") }
+  expect tokens_drawn(tab) == 8
+}
+
+fn start_again(tab: BrowserTab) {
+  tab.click("New game")
+  tab.type("Tundra number", "{helpers.eventful_tundra}")
+  tab.click("Start")
+}
+
+test "a warning that comes up behind the rules sheet gets its time once that's closed" {
+  tab = open_game()
+  tab.press("s")
+  tab.click("How to play")
+  wait(5s)
+  for key in ["escape", "d"] { tab.press(key) }
+  expect tokens_drawn(tab) == 8
+}
