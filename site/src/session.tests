@@ -207,3 +207,61 @@ test "a warning that comes up behind the rules sheet gets its time once that's c
   for key in ["escape", "d"] { tab.press(key) }
   expect tokens_drawn(tab) == 8
 }
+
+type Arrival = by_hand | by_run | from_other_tab | by_reload
+type Cover = nothing | other_tab | dialog(Text)
+
+// Brings up the first risk, and lets no time pass once it's there.
+fn reach_risk(tab: BrowserTab, arrival: Arrival) {
+  moves = List.filled(8, Move.draw)
+  match arrival {
+    :by_hand => for _ in moves { tab.press("d") }
+    :by_run => {
+      tab.press("s")
+      wait(time_between_draws * (moves.size - 1))
+    }
+    :from_other_tab => {
+      journal = Journal { tundra: helpers.eventful_tundra, moves }
+      tab.store(:local, "lemming-year", json.encode(Saved { journal }))
+    }
+    :by_reload => resume(tab, moves)
+  }
+
+  expect tokens_drawn(tab) == 8
+}
+
+fn look_away(tab: BrowserTab, cover: Cover) {
+  match cover {
+    :nothing => {}
+    :other_tab => {
+      tab.hide()
+      wait(2s)
+      tab.show()
+    }
+    :dialog(opener) => {
+      tab.click(opener)
+      wait(2s)
+      tab.press("escape")
+    }
+  }
+}
+
+test "a risk is taken after half a second in view and no sooner, however its warning came up" {
+  set_time_limit(120s)
+  tab = open_game()
+  is_replay = each(false, true)
+  if is_replay {
+    reach_risk(tab, :by_hand)
+    wait(1s)
+    start_again(tab)
+  }
+
+  reach_risk(tab, each(Arrival.by_hand, :by_run, :from_other_tab, :by_reload))
+  look_away(tab, each(Cover.nothing, :other_tab, :dialog("How to play"), :dialog("New game")))
+  wait(450ms)
+  tab.press("d")
+  expect tokens_drawn(tab) == 8
+  wait(50ms)
+  tab.press("d")
+  expect tokens_drawn(tab) == 9
+}
