@@ -1,3 +1,4 @@
+import tab
 import widgets/shortcuts
 import widgets/toasts
 import ./commands
@@ -20,6 +21,13 @@ view Page() {
   var is_starting = false
   var shows_help = false
   var listener = shortcuts.Listener()
+
+  // A warning's time starts over if a dialog or another tab has been in front of it.
+  task time_warning {
+    restart on session.played, @is_starting, @shows_help, tab.visible
+
+    await session.settle()
+  }
 
   fn hear(event: KeyEvent) {
     // A key that's held down would draw straight through the warning.

@@ -28,20 +28,21 @@ live saved = storage.slot(
   on.outside_change: drop_intentions(),
 )
 
-pub live current = @saved.value.journal.replay()
-pub live tundra = @saved.value.journal.tundra
-pub live is_under_way = @saved.value.journal.is_under_way()
+pub live played = @saved.value.journal
+pub live current = @played.replay()
+pub live tundra = @played.tundra
+pub live is_under_way = @played.is_under_way()
 pub live best = best_score(@current, @saved.value.earlier_best)
 pub live is_new_best = @best > @saved.value.earlier_best
 
 // Whether the next draw is a risk that the player hasn't yet had time to see.
-pub live is_risk_unseen = @current.has_risky_draw() and @settled != @saved.value.journal
+pub live is_risk_unseen = @current.has_risky_draw() and @settled != @played
 
-task settle {
-  restart on @saved.value.journal
-
+// The page runs this afresh whenever the game changes, or comes back into view.
+pub fn settle() {
+  @settled = none
   await sleep(time_to_see_warning)
-  @settled = @saved.value.journal
+  @settled = @played
 }
 
 fn random_tundra() -> Tundra { 1 + Random.below(last_tundra) }
@@ -55,7 +56,7 @@ fn best_score(latest: Game, earlier_best: Size) -> Size {
 // has a game under way that the player hasn't seen, that's kept and this returns false.
 pub fn start(chosen: Tundra?) -> ignorable Bool {
   drop_intentions()
-  seen = @saved.value.journal
+  seen = @played
   fresh = Journal { tundra: chosen else random_tundra() }
   @saved.change(it => {
     if it.journal != seen and it.journal.is_under_way() { return false }
@@ -67,7 +68,7 @@ pub fn start(chosen: Tundra?) -> ignorable Bool {
 
 // The move is dropped if another tab has just made one, since it was chosen without seeing that.
 fn play(move: Move) {
-  seen = @saved.value.journal
+  seen = @played
   @saved.change(it => if it.journal == seen { it.journal.add(move) })
 }
 
