@@ -126,6 +126,7 @@ pub fn Game.draw(edit self, pick: Int) {
 pub fn Game.go_home(edit self) {
   require @season == :winter
   claim @season == :spring and @winter == old @winter and @past == old @past
+  claim @next_owls() == old @next_owls()
 
   @season = :spring
 }
@@ -134,6 +135,7 @@ pub fn Game.leave_spring(edit self) {
   require @season == :spring
   claim @season is :summer | :over
   claim @winter == old @winter and @past == old @past
+  claim @next_owls() == old @next_owls()
 
   @season = if @year() == years_in_game { :over } else { :summer }
 }

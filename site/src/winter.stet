@@ -16,14 +16,19 @@ pub fn nests_for(colony: Colony) -> Int {
   colony.ceil_div(nest_size)
 }
 
-pub fn Winter.nests(self) -> Int { nests_for(@colony) }
+pub fn Winter.nests(self) -> Int {
+  // The claims below all count in nests, so they rest on this one.
+  claim (result - 1) * 6 < @colony <= result * 6
+
+  nests_for(@colony)
+}
 
 // The owls that were in the bag when the winter began.
 pub fn Winter.owls(self) -> Int { @forage.packed.owls }
 
 // Lemmings are short-lived. However the foraging goes, one pair in each nest sees the spring.
 pub fn Winter.survivors(self) -> Colony {
-  claim result <= @colony
+  claim result == 2 * @nests() and result <= @colony
 
   @nests() * pair
 }
