@@ -14,6 +14,19 @@ It's written in Stet, whose pages are experimental. This one has only been tried
     stet prove --thorough && stet test --thorough --scripts
     stet release        # writes the site to site/dist
 
+## Questions for the owner
+
+- **Should the owls follow the spring count instead?** They follow the colony that began the winter
+  before. So a good first winter brings its owls in the third, and none if its young are sent away
+  in between. The brief's "every good season breeds more owls a year later" could mean the second.
+- **Should a game count as finished in its tenth spring?** Its score is final there, but it only
+  counts toward the best after "See the result". "New game" before that warns, and then drops it.
+- **Should a replayed tundra count toward the best?** It does, though its draws are known by then.
+- **Should the spring's news wait, as a warning does?** Enter struck twice on "Go home", or on a
+  fatal draw, goes straight on to the summer. A double click doesn't.
+- **Should the player be told of a damaged save?** It gives a fresh game with no best score, and
+  no message.
+
 ## The rules
 
 - You start with 18 lemmings, and a bag of 10 sprigs (1 moss each), 3 cushions (2 moss each),
@@ -31,10 +44,13 @@ It's written in Stet, whose pages are experimental. This one has only been tried
 The page also keeps a player from moving blind:
 
 - A risky draw is ignored until its warning has shown for half a second, whether it comes from a
-  click, a tap or a key. Its button is dimmed meanwhile. Safe draws never wait.
+  click, a tap or a key. Its button is dimmed meanwhile. The wait starts over when a dialog closes
+  or the player comes back to the tab. Safe draws never wait.
 - A held key counts once, and "Draw while it's safe" stops before the first risk.
-- A move is dropped if another tab has changed the game and this one hasn't yet shown that. A new
-  game keeps the best score, whichever tab made it.
+- "New game" asks before it gives up a game under way, and a key that's struck twice can't answer.
+- A move is dropped if another tab has changed the game and this one hasn't yet shown that. So is a
+  new game, if the other tab's is still under way. A new game keeps the best score, whichever tab
+  made it.
 
 ## What's proved
 
@@ -44,15 +60,16 @@ or says, or what a click or a key does.
 - **The bag is exact.** Each token that began the winter is either counted in the bag or has been
   drawn. Of the possible picks, each kind comes out for just as many as its count, and a draw in a
   game takes the token of its pick. That the picks are even is only tested.
-- **The owls follow the rule above** in every winter, and no draw or plan changes next winter's
-  forecast.
+- **The owls follow the rule above** in every winter. Next winter's owls are settled as this one
+  begins, and no move changes them. The forecast panel does its own sum, which is only tested.
 - **The warning is true.** No disaster comes without a warning of risk. "2 in 11" means that just 2
   of the 11 possible picks are a disaster. The owls that you're told you can survive run out just
   as the risk begins, and only a tunnel adds to them. "All clear" lasts for the rest of the winter.
   Putting those figures into words, and the percentage, are only tested.
 - It's a disaster exactly when three more owls than tunnels have been drawn, and that ends the
-  winter. The spring colony is 2 for each nest, and 1 more in each for every moss if there was no
-  disaster. A disaster never makes a colony grow, and going home keeps all that was drawn.
+  winter. A colony has the fewest nests that hold it. The spring colony is 2 for each nest, and 1
+  more in each for every moss if there was no disaster. A disaster never makes a colony grow, and
+  going home keeps all that was drawn.
 - The first colony and bag, what each plan does to them, and the score are as the rules say. No
   summer plan lowers the score.
 - A move is accepted just when the rules allow it. Replaying a whole save, move after move, is only
@@ -70,9 +87,11 @@ or says, or what a click or a key does.
 - That the picks are even at each draw of a ten-winter game, and that no two of those draws share
   their luck, over 1,000 tundras. No two tundras have the same picks, and one tundra's draws are
   recorded, so that a change which would alter saved games is noticed.
-- The rules above against moving blind: double clicks, taps and keys on Draw, held keys, and a tab
-  that's behind. Double clicks are also tried on "Go home" and "Begin winter".
-- The summer's estimate of next winter's moss.
+- The rules above against moving blind: double clicks, taps and keys on Draw, held keys, and the
+  wait after a replay, a reload, a dialog or a hidden tab. Double clicks are also tried on "Go home"
+  and "Begin winter". The controls of each season are tried with a key that's struck twice, and in
+  a tab that's behind.
+- The best score, and the summer's estimate of next winter's moss.
 - Saving, reloading, two tabs, damaged or full storage, the keys, an interrupted run of draws,
   fitting a phone, and that nothing panics.
 
