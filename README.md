@@ -17,8 +17,8 @@ It's written in Stet, whose pages are experimental. This one has only been tried
 ## Questions for the owner
 
 - **Should the owls follow the spring count instead?** They follow the colony that began the winter
-  before. So a good first winter brings its owls in the third, and none if its young are sent away
-  in between. The brief's "every good season breeds more owls a year later" could mean the second.
+  before. So a good winter 1 brings its owls in winter 3, and none if its young are sent away first.
+  The brief's "every good season breeds more owls a year later" could mean winter 2.
 - **Should a game count as finished in its tenth spring?** Its score is final there, but it only
   counts toward the best after "See the result". "New game" before that warns, and then drops it.
 - **Should a replayed tundra count toward the best?** It does, though its draws are known by then.
