@@ -46,13 +46,16 @@ pub fn pick(tab: BrowserTab, plan: Str) { tab.click(css(".plan.{plan} input")) }
 
 pub fn begin_winter(tab: BrowserTab) { tab.click(css("button.begin")) }
 
-// Plays from the first winter to the result, without a draw. The first summer has the given plan.
-pub fn idle_through_game(tab: BrowserTab, first_plan: Str) {
+// Plays from the first winter to the tenth, without a draw. The first summer has the given plan.
+pub fn idle_to_last_winter(tab: BrowserTab, first_plan: Str) {
   for year in 1..=9 {
     end_winter(tab)
     pick(tab, if year == 1 { first_plan } else { "dig" })
     begin_winter(tab)
   }
+}
 
+pub fn idle_through_game(tab: BrowserTab, first_plan: Str) {
+  idle_to_last_winter(tab, first_plan)
   end_winter(tab)
 }

@@ -1,5 +1,7 @@
 import test_tabs { wait }
-import ../helpers { bag_counts, draw, heading, idle_through_game, open_game, open_summer, shown }
+import ../helpers {
+  bag_counts, draw, heading, idle_through_game, idle_to_last_winter, open_game, open_summer, shown,
+}
 
 with test_tabs
 
@@ -40,6 +42,40 @@ test "the best score is that of the best finished game" {
   tab.reload()
   expect shown(tab, ".best, .total") == "5 | 2 lemmings"
   expect not shown(tab, ".result").contains("Your best yet")
+}
+
+test "a score is the best from its tenth spring on, and New game doesn't give it up" {
+  tab = open_game()
+  idle_to_last_winter(tab, "send")
+  tab.click("Go home")
+  expect heading(tab) == "Spring 10" and shown(tab, ".score, .best") == "5 | 5"
+  tab.click("New game")
+  expect tab.is_visible("Start a new game") and not tab.screen().contains("gives up")
+  tab.click("Start")
+  expect heading(tab) == "Winter 1" and shown(tab, ".best") == "5"
+  tab.reload()
+  expect shown(tab, ".best") == "5"
+}
+
+test "a score that only equals the best isn't the best yet" {
+  tab = open_game()
+  idle_through_game(tab, "send")
+  expect tab.is_visible("Tundra 2 · Your best yet")
+  tab.click("New game")
+  tab.type("Tundra number", "2")
+  tab.click("Start")
+  idle_through_game(tab, "send")
+  expect shown(tab, ".best, .total") == "5 | 5 lemmings"
+  expect not shown(tab, ".result").contains("Your best yet")
+}
+
+test "a game that's given up in its tenth winter doesn't count" {
+  tab = open_game()
+  idle_to_last_winter(tab, "send")
+  tab.click("New game")
+  expect tab.is_visible("This gives up your colony in year 10.")
+  tab.click("Start")
+  expect heading(tab) == "Winter 1" and not tab.is_visible("Best")
 }
 
 test "a new game starts over a save that can't be read, or when nothing can be saved" {
