@@ -25,7 +25,12 @@ pub fn Journal.replay(self) -> Game {
   game
 }
 
-pub fn Journal.is_under_way(self) -> Bool { not @moves.is_empty() and @replay().season != :over }
+pub fn Journal.is_under_way(self) -> Bool {
+  // There's something to give up from the first move until the tenth winter ends.
+  claim result == (@moves.size > 0 and (@replay().year() < 10 or @replay().season == :winter))
+
+  not @moves.is_empty() and @replay().season != :over
+}
 
 // A move that isn't allowed now, such as going home twice, is ignored.
 pub fn Journal.add(edit self, move: Move) {
@@ -65,6 +70,11 @@ fn make(move: Move, edit game: Game, tundra: Tundra) {
     :go_home => game.season == :spring and game.winter == old game.winter
     :leave_spring => game.season is :summer | :over and game.winter == old game.winter
     :follow(plan) => game.past == old game.past + [Year { winter: old game.winter, plan }]
+  }
+
+  // Once the tenth winter has ended, no move reopens the game or changes its score.
+  claim if old game.year() == 10 and old game.season != :winter {
+    game.year() == 10 and game.season != :winter and game.score() == old game.score()
   }
 
   match move {

@@ -49,6 +49,9 @@ fn random_tundra() -> Tundra { 1 + Random.below(last_tundra) }
 
 // Only a finished game counts.
 fn best_score(latest: Game, earlier_best: Size) -> Size {
+  spec winters_ended = latest.past.size + if latest.season == :winter { 0 } else { 1 }
+  claim result == if winters_ended == 10 { max(latest.score(), earlier_best) } else { earlier_best }
+
   if latest.season == :over { max(latest.score(), earlier_best) } else { earlier_best }
 }
 

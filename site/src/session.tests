@@ -184,6 +184,37 @@ test "no control in a tab that's behind changes a game under way in another" {
   }
 }
 
+// Each scores 5, and has ended by going home or by a disaster. Two have gone on to the result.
+fn finished_games() -> List<List<Move>> {
+  var opening: List<Move> = [:go_home, :leave_spring, :follow(:send(3))]
+  for _ in 0..8 { opening.extend([:go_home, :leave_spring, :follow(:breed)]) }
+  (safe, struck) = (opening + [:go_home], opening + List.filled(10, Move.draw))
+  [safe, struck, safe + [:leave_spring], struck + [:leave_spring]]
+}
+
+test "no control loses a score from the best once its tenth winter has ended" {
+  set_time_limit(120s)
+  moves = finished_games()[each(0..4)]
+  tab = open_game()
+  for stop in 0..tab_stops {
+    resume(tab, moves)
+    wait(1s)
+    tab_to(tab, stop)
+    tab.press("enter")
+    if tab.is_visible("Start") { tab.click("Start") }
+    tab.reload()
+    expect shown(tab, ".best") == "5"
+  }
+}
+
+test "a new game keeps the score of a tenth winter that has just ended in another tab" {
+  tab = open_game()
+  tab.click("New game")
+  save_unheard(tab, finished_games()[each(0..4)])
+  tab.click("Start")
+  expect heading(tab) == "Winter 1" and shown(tab, ".best") == "5"
+}
+
 test "a warning gets its time again when its tundra is played again" {
   tab = open_game()
   helpers.draw(tab, 8)
