@@ -19,8 +19,6 @@ It's written in Stet, whose pages are experimental. This one has only been tried
 - **Should the owls follow the spring count instead?** They follow the colony that began the winter
   before. So a good winter 1 brings its owls in winter 3, and none if its young are sent away first.
   The brief's "every good season breeds more owls a year later" could mean winter 2.
-- **Should a game count as finished in its tenth spring?** Its score is final there, but it only
-  counts toward the best after "See the result". "New game" before that warns, and then drops it.
 - **Should a replayed tundra count toward the best?** It does, though its draws are known by then.
 - **Should the spring's news wait, as a warning does?** Enter struck twice on "Go home", or on a
   fatal draw, goes straight on to the summer. A double click doesn't.
@@ -40,6 +38,9 @@ It's written in Stet, whose pages are experimental. This one has only been tried
 - A winter has **4 owls, plus 1 for every full 10 lemmings that began the winter before.** That's
   how the brief's "last year's colony" is read here, so a boom gets one winter's grace.
 - The score is the lemmings sent away, plus those at home in the tenth spring.
+- A game is finished as soon as its tenth winter ends, by going home or by a disaster, and "Best"
+  includes its score from then on. One that's given up sooner doesn't count. The result says "Your
+  best yet" only if the score beats every earlier game's.
 
 The page also keeps a player from moving blind:
 
@@ -77,6 +78,9 @@ or says, or what a click or a key does.
 - The rows behind the chart and the table have each year's counts as it was played. Plotting them
   is only tested.
 - The game can't be over before the tenth winter, and there's no eleventh.
+- A game's score counts toward the best just when its tenth winter has ended, and no move changes
+  that score afterward. A game is under way from its first move until then. Showing the best, and
+  carrying it into the next game, are only tested.
 
 ## What's only tested
 
@@ -91,7 +95,9 @@ or says, or what a click or a key does.
   wait after a replay, a reload, a dialog or a hidden tab. Double clicks are also tried on "Go home"
   and "Begin winter". The controls of each season are tried with a key that's struck twice, and in
   a tab that's behind.
-- The best score, and the summer's estimate of next winter's moss.
+- That no control of the tenth spring or the result loses a score from the best, and when the result
+  says "Your best yet".
+- The summer's estimate of next winter's moss.
 - Saving, reloading, two tabs, damaged or full storage, the keys, an interrupted run of draws,
   fitting a phone, and that nothing panics.
 

@@ -52,6 +52,9 @@ pub fn Game.new() -> Game {
 
 pub fn Game.year(self) -> Int { @past.size + 1 }
 
+// The score is final once the tenth winter has ended, though the result may not have been opened.
+pub fn Game.is_finished(self) -> Bool { @year() == years_in_game and @season != :winter }
+
 // The lemmings that are at home now.
 pub fn Game.colony(self) -> Colony {
   if @season == :winter { @winter.colony } else { @winter.spring_colony() }

@@ -29,7 +29,7 @@ pub fn Journal.is_under_way(self) -> Bool {
   // There's something to give up from the first move until the tenth winter ends.
   claim result == (@moves.size > 0 and (@replay().year() < 10 or @replay().season == :winter))
 
-  not @moves.is_empty() and @replay().season != :over
+  not @moves.is_empty() and not @replay().is_finished()
 }
 
 // A move that isn't allowed now, such as going home twice, is ignored.

@@ -52,7 +52,7 @@ fn best_score(latest: Game, earlier_best: Size) -> Size {
   spec winters_ended = latest.past.size + if latest.season == :winter { 0 } else { 1 }
   claim result == if winters_ended == 10 { max(latest.score(), earlier_best) } else { earlier_best }
 
-  if latest.season == :over { max(latest.score(), earlier_best) } else { earlier_best }
+  if latest.is_finished() { max(latest.score(), earlier_best) } else { earlier_best }
 }
 
 // This tab may not have heard of the newest save. So the best score comes from that save, and if it
