@@ -53,6 +53,33 @@ test "the third owl loses the young, and ends the foraging" {
   expect tab.is_disabled("Draw") and tab.is_disabled("Go home")
 }
 
+test "a key that's struck twice on Go home doesn't skip the news" {
+  key = each("enter", "space")
+  tab = open_game()
+  draw(tab, 11)
+  tab.press_in("Go home", key)
+  wait(100ms)
+  tab.press(key)
+  wait(5s)
+  expect heading(tab) == "Spring 1" and tab.is_visible("The colony grows from 18 to 33")
+  tab.press(key)
+  expect heading(tab) == "Summer 1"
+}
+
+test "the news of a disaster stays for half a second" {
+  tab = open_game()
+  draw(tab, 12)
+  wait(450ms)
+  tab.press("n")
+  expect tab.is_visible("Disaster! The third owl strikes")
+  expect tab.is_disabled("On to summer") and tab.is_focused("On to summer")
+  wait(50ms)
+  expect tab.is_enabled("On to summer")
+  tab.press("n")
+  expect heading(tab) == "Summer 1"
+  expect tab.is_visible("You have 6 lemmings, and 5 owls are on their way.")
+}
+
 test "the player is told when there's nothing left to draw for" {
   tab = open_game(tundra: 15)
   draw(tab, 16)
