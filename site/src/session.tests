@@ -1,4 +1,5 @@
 import test_tabs { BrowserTab, css, open_tab, wait }
+import ./commands
 import ./helpers { heading, open_game, shown, tokens_drawn }
 
 with test_tabs
@@ -63,6 +64,11 @@ test "a warning that another tab's draw brought up gets its time too" {
 fn save_unheard(tab: BrowserTab, moves: List<Move>, earlier_best: Size = 0) {
   journal = Journal { tundra: helpers.eventful_tundra, moves }
   tab.store(:local, "lemming-year", json.encode(Saved { journal, earlier_best }), is_heard: false)
+}
+
+fn save_heard(tab: BrowserTab, moves: List<Move>) {
+  journal = Journal { tundra: helpers.eventful_tundra, moves }
+  tab.store(:local, "lemming-year", json.encode(Saved { journal }))
 }
 
 test "a move is dropped if another tab has just made one" {
@@ -251,10 +257,7 @@ fn reach_risk(tab: BrowserTab, arrival: Arrival) {
       tab.press("s")
       wait(time_between_draws * (moves.size - 1))
     }
-    :from_other_tab => {
-      journal = Journal { tundra: helpers.eventful_tundra, moves }
-      tab.store(:local, "lemming-year", json.encode(Saved { journal }))
-    }
+    :from_other_tab => save_heard(tab, moves)
     :by_reload => resume(tab, moves)
   }
 
@@ -295,4 +298,64 @@ test "a risk is taken after half a second in view and no sooner, however its war
   wait(50ms)
   tab.press("d")
   expect tokens_drawn(tab) == 9
+}
+
+// The first spring and the tenth, each after going home and after a disaster.
+fn springs() -> List<List<Move>> {
+  first: List<List<Move>> = [[:go_home], List.filled(12, Move.draw)]
+  first + finished_games()[..2]
+}
+
+// Ends the winter with the last of these moves, and lets no time pass once the news is there.
+fn reach_spring(tab: BrowserTab, moves: List<Move>, arrival: Arrival) {
+  resume(tab, moves[..moves.size - 1])
+  wait(1s)
+  match arrival {
+    :by_hand => tab.press(if moves.last() == Move.draw { "d" } else { "h" })
+    :by_run => panic("a run never ends a winter")
+    :from_other_tab => save_heard(tab, moves)
+    :by_reload => resume(tab, moves)
+  }
+
+  expect heading(tab).starts_with("Spring")
+}
+
+test "a spring is left after half a second in view and no sooner, however its news came up" {
+  set_time_limit(120s)
+  moves = springs()[each(1, 2)]
+  tab = open_game()
+  reach_spring(tab, moves, each(Arrival.by_hand, :from_other_tab, :by_reload))
+  look_away(tab, each(Cover.nothing, :other_tab, :dialog("How to play"), :dialog("New game")))
+  wait(450ms)
+  tab.press("n")
+  expect saved_journal(tab).moves == moves
+  wait(50ms)
+  tab.press("n")
+  expect saved_journal(tab).moves == moves + [:leave_spring]
+}
+
+test "no click, tap or key leaves a spring early, then or later" {
+  set_time_limit(120s)
+  moves = springs()[each(0..4)]
+  button = css(".notice button")
+  tab = open_game()
+  reach_spring(tab, moves, :by_hand)
+  wait(450ms)
+  for key in ["enter", "space"] + commands.all.map(command => command.keys) { tab.press(key) }
+  tab.click(button)
+  tab.tap(button)
+  expect tab.is_disabled(button) and tab.is_focused(button)
+  wait(50ms)
+  expect tab.is_enabled(button)
+  wait(5s)
+  expect saved_journal(tab).moves == moves
+}
+
+test "the news gets its time again when its tundra is played again" {
+  tab = open_game()
+  tab.press("h")
+  wait(1s)
+  start_again(tab)
+  for key in ["h", "n"] { tab.press(key) }
+  expect heading(tab) == "Spring 1"
 }
