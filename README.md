@@ -20,8 +20,6 @@ It's written in Stet, whose pages are experimental. This one has only been tried
   before. So a good winter 1 brings its owls in winter 3, and none if its young are sent away first.
   The brief's "every good season breeds more owls a year later" could mean winter 2.
 - **Should a replayed tundra count toward the best?** It does, though its draws are known by then.
-- **Should the spring's news wait, as a warning does?** Enter struck twice on "Go home", or on a
-  fatal draw, goes straight on to the summer. A double click doesn't.
 - **Should the player be told of a damaged save?** It gives a fresh game with no best score, and
   no message.
 
@@ -46,7 +44,11 @@ The page also keeps a player from moving blind:
 
 - A risky draw is ignored until its warning has shown for half a second, whether it comes from a
   click, a tap or a key. Its button is dimmed meanwhile. The wait starts over when a dialog closes
-  or the player comes back to the tab. Safe draws never wait.
+  or the player comes back to the tab.
+- The spring's news gets the same half second, in the tenth spring too. Until then, leaving the
+  spring is ignored, and its button is dimmed but keeps the focus.
+- An ignored press isn't carried out later, and doesn't make the wait longer. Safe draws, going home
+  and the summer's controls never wait.
 - A held key counts once, and "Draw while it's safe" stops before the first risk.
 - "New game" asks before it gives up a game under way, and a key that's struck twice can't answer.
 - A move is dropped if another tab has changed the game and this one hasn't yet shown that. So is a
@@ -91,10 +93,10 @@ or says, or what a click or a key does.
 - That the picks are even at each draw of a ten-winter game, and that no two of those draws share
   their luck, over 1,000 tundras. No two tundras have the same picks, and one tundra's draws are
   recorded, so that a change which would alter saved games is noticed.
-- The rules above against moving blind: double clicks, taps and keys on Draw, held keys, and the
-  wait after a replay, a reload, a dialog or a hidden tab. Double clicks are also tried on "Go home"
-  and "Begin winter". The controls of each season are tried with a key that's struck twice, and in
-  a tab that's behind.
+- The rules above against moving blind: double clicks, taps and keys on Draw, held keys, a click, a
+  tap or a key that would leave a spring early, and both waits after a replay, a reload, a dialog or
+  a hidden tab. Double clicks are also tried on "Go home" and "Begin winter". The controls of each
+  season are tried with a key that's struck twice, and in a tab that's behind.
 - That no control of the tenth spring or the result loses a score from the best, and when the result
   says "Your best yet".
 - The summer's estimate of next winter's moss.

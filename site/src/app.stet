@@ -22,8 +22,8 @@ view Page() {
   var shows_help = false
   var listener = shortcuts.Listener()
 
-  // A warning's time starts over if a dialog or another tab has been in front of it.
-  task time_warning {
+  // The time to see a warning or the news starts over if a dialog or another tab has been in front.
+  task time_notice {
     restart on session.played, @is_starting, @shows_help, tab.visible
 
     await session.settle()

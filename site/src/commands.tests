@@ -7,7 +7,9 @@ test "a whole year can be played from the keyboard" {
   tab = open_game()
   tab.press("s")
   wait(5s)
-  for key in ["d", "h", "n", "1", "3", "2", "n"] { tab.press(key) }
+  for key in ["d", "h"] { tab.press(key) }
+  wait(500ms)
+  for key in ["n", "1", "3", "2", "n"] { tab.press(key) }
   expect heading(tab) == "Winter 2" and bag_counts(tab) == "10 | 3 | 2 | 5"
   expect tab.is_visible("24 lemmings in 4 nests. Each moss feeds 4 young.")
 }

@@ -36,8 +36,10 @@ pub fn open_summer() -> BrowserTab {
   tab
 }
 
+// Goes home, and reads the news before going on.
 pub fn end_winter(tab: BrowserTab) {
   if not tab.is_disabled("Go home") { tab.click("Go home") }
+  wait(500ms)
   tab.click(css(".notice button"))
 }
 

@@ -8,7 +8,7 @@ import ./summer { Plan }
 const time_between_draws = 220ms
 
 // This outlasts a double click, a double tap or a key that's struck twice.
-const time_to_see_warning = 500ms
+const time_to_see_notice = 500ms
 
 // `earlier_best` leaves out the game in the journal, whose score is worked out from its moves.
 data Saved { journal: Journal, earlier_best: Size = 0 }
@@ -19,7 +19,7 @@ var first_tundra = random_tundra()
 // The summer's plan that the player is looking at, and hasn't yet confirmed.
 pub var draft: Plan? = none
 
-// The game as it stands, once it has been on the screen for long enough to see its warning.
+// The game as it stands, once it has been on the screen for long enough to see its warning or news.
 var settled: Journal? = none
 
 live saved = storage.slot(
@@ -38,10 +38,13 @@ pub live is_new_best = @best > @saved.value.earlier_best
 // Whether the next draw is a risk that the player hasn't yet had time to see.
 pub live is_risk_unseen = @current.has_risky_draw() and @settled != @played
 
+// Whether it's a spring whose news the player hasn't yet had time to see.
+pub live is_news_unseen = @current.season == :spring and @settled != @played
+
 // The page runs this afresh whenever the game changes, or comes back into view.
 pub fn settle() {
   @settled = none
-  await sleep(time_to_see_warning)
+  await sleep(time_to_see_notice)
   @settled = @played
 }
 
@@ -103,7 +106,9 @@ pub fn go_home() {
   play(:go_home)
 }
 
-pub fn leave_spring() { play(:leave_spring) }
+pub fn leave_spring() {
+  if not @is_news_unseen { play(:leave_spring) }
+}
 
 fn drop_intentions() {
   @draft = none

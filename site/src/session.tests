@@ -139,6 +139,7 @@ test "no control gives up a game under way when its key is struck twice" {
   tab = open_game()
   for stop in 0..tab_stops {
     resume(tab, moves)
+    wait(1s)
     tab_to(tab, stop)
     for _ in 0..2 { tab.press(key) }
     kept = saved_journal(tab)
@@ -180,6 +181,7 @@ test "no control in a tab that's behind changes a game under way in another" {
   tab = open_game()
   for stop in 0..tab_stops {
     resume(tab, moves)
+    wait(1s)
     tab_to(tab, stop)
     is_asking_first = tab.is_focused("New game")
     if is_asking_first { tab.press("enter") }

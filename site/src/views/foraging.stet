@@ -26,9 +26,15 @@ pub view Foraging(current: Game) {
     <Tray drawn={@now.forage.drawn}/>
     <Gauges now={@now} is_winter={@is_winter}/>
     <NoticeBox notice={if @is_winter { warning_notice(@now) } else { spring_notice(@now) }}>
-      // This isn't where the other buttons are, so a hurried click can't skip the news.
+      // This isn't where the other buttons are, so a hurried click can't skip the news. While the
+      // news is fresh it's only aria-disabled, so that it keeps the focus.
       if not @is_winter {
-        <button class="big primary" autofocus on.click={session.leave_spring()}>
+        <button
+          class="big primary"
+          autofocus
+          aria-disabled={session.is_news_unseen}
+          on.click={session.leave_spring()}
+        >
           if current.year() == years_in_game { "See the result" } else { "On to summer" }
         </button>
       }
