@@ -1,4 +1,4 @@
-import test_tabs { BrowserTab, css, open_tab, wait }
+import test_tabs { BrowserTab, css, open_blank_tab, open_tab, wait }
 
 // Its first winter's draws are owl, sprig, sprig, cushion, sprig, tunnel, owl, owl, sprig, sprig,
 // cushion and owl.
@@ -7,6 +7,14 @@ pub const eventful_tundra = 2
 pub fn open_game(tundra: Int = eventful_tundra) -> BrowserTab {
   tab = open_tab("/")
   tab.store(:local, "lemming-year", "\{\"journal\":\{\"tundra\":{tundra}}}")
+  tab
+}
+
+// Opens the page in a browser that already has this save.
+pub fn open_save(text: Str) -> BrowserTab {
+  tab = open_blank_tab()
+  tab.store(:local, "lemming-year", text)
+  tab.visit("/")
   tab
 }
 

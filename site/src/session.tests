@@ -1,6 +1,6 @@
 import test_tabs { BrowserTab, css, open_tab, wait }
 import ./commands
-import ./helpers { heading, open_game, shown, tokens_drawn }
+import ./helpers { heading, open_game, open_save, shown, tokens_drawn }
 
 with test_tabs
 
@@ -360,4 +360,38 @@ test "the news gets its time again when its tundra is played again" {
   start_again(tab)
   for key in ["h", "n"] { tab.press(key) }
   expect heading(tab) == "Spring 1"
+}
+
+const lost_game_message = "Your saved game couldn't be read, so this is a new one."
+const damaged_save = `{"journal":{"tundra":2,"moves":["draw","fly"]},"earlier_best":700}`
+
+test "a save with a move that can't be read is reported, and its best is kept" {
+  tab = open_save(damaged_save)
+  expect heading(tab) == "Winter 1" and tab.is_visible("18 tokens")
+  expect tab.is_visible(lost_game_message) and shown(tab, ".best") == "700"
+  tab.click("Draw")
+  expect not tab.is_visible(lost_game_message)
+  tab.reload()
+  expect tab.is_visible("17 tokens") and shown(tab, ".best") == "700"
+  expect not tab.is_visible(lost_game_message)
+}
+
+test "a save that's cut short is reported, and has no best" {
+  tab = open_save(`{"journ`)
+  expect heading(tab) == "Winter 1" and tab.is_visible(lost_game_message)
+  expect not tab.is_visible("Best")
+}
+
+test "a first visit reports no lost game" {
+  tab = open_tab("/")
+  expect heading(tab) == "Winter 1" and not tab.is_visible(lost_game_message)
+}
+
+test "a saved move that the rules don't allow is skipped without a word" {
+  tab = open_save(
+    `{"journal":{"tundra":2,"moves":["draw","leave_spring","draw"]},"earlier_best":700}`
+  )
+  expect heading(tab) == "Winter 1" and helpers.bag_counts(tab) == "9 | 3 | 1 | 3"
+  expect tab.is_visible("16 tokens") and shown(tab, ".best") == "700"
+  expect not tab.is_visible(lost_game_message)
 }
