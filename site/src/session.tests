@@ -1,4 +1,4 @@
-import test_tabs { BrowserTab, css, open_tab, wait }
+import test_tabs { BrowserTab, css, open_tab, role, wait }
 import ./commands
 import ./helpers { heading, open_game, open_save, shown, tokens_drawn }
 
@@ -394,4 +394,132 @@ test "a saved move that the rules don't allow is skipped without a word" {
   expect heading(tab) == "Winter 1" and helpers.bag_counts(tab) == "9 | 3 | 1 | 3"
   expect tab.is_visible("16 tokens") and shown(tab, ".best") == "700"
   expect not tab.is_visible(lost_game_message)
+}
+
+// Reloads with this save, and expects the message and this best, which has to outlast a move.
+fn expect_lost_game(tab: BrowserTab, save: Str, kept: Str) {
+  tab.store(:local, "lemming-year", save, is_heard: false)
+  tab.reload()
+  expect tab.is_visible(lost_game_message) and shown(tab, ".best") == kept
+  tab.press("d")
+  tab.reload()
+  expect tokens_drawn(tab) == 1 and shown(tab, ".best") == kept
+}
+
+test "a best is kept however the game beside it is damaged" {
+  journal = each(
+    `{"tundra":0}`,
+    `{"moves":["draw"]}`,
+    `{"tundra":2,"moves":"draw"}`,
+    `{"tundra":2,"moves":[{"follow":{"send":"all"}}]}`,
+    `{"earlier_best":9000}`,
+    `[]`,
+    `null`,
+  )
+  tab = open_tab("/")
+  expect_lost_game(tab, `{"journal":` + journal + `,"earlier_best":700}`, "700")
+  expect_lost_game(tab, `{"earlier_best":41,"journal":` + journal + `}`, "41")
+}
+
+test "a best that isn't a valid score isn't guessed at" {
+  invalid = each("-700", "700.5", `"700"`, "[700]", "null", "1e99", `700,"earlier_best":41`)
+  journal = each(`{"tundra":2,"moves":["fly"]}`, `{"tundra":2}`)
+  expect_lost_game(open_tab("/"), `{"journal":` + journal + `,"earlier_best":` + invalid + `}`, "")
+}
+
+test "no best is taken from a save that isn't well-formed" {
+  set_time_limit(120s)
+  whole = `{"earlier_best":700,"journal":{"tundra":2}}`
+  save = each(
+    "",
+    whole[..18],
+    whole[..19],
+    whole[..whole.size - 1],
+    whole + "}",
+    whole.replace(":2", ":2,"),
+    whole.replace(":2", ":two"),
+  )
+  expect_lost_game(open_tab("/"), save, "")
+}
+
+type Beginning = button(Text) | new_tundra | same_tundra
+
+fn begin(tab: BrowserTab, beginning: Beginning) {
+  if beginning is :button(label) { return tab.click(label) }
+  tab.click("New game")
+  if beginning == :same_tundra {
+    (_, some(rest)) = shown(tab, "form small").cut_text("tundra ") else panic("no tundra is named")
+    tab.type("Tundra number", rest.cut('.').0)
+  }
+
+  tab.click("Start")
+}
+
+test "the message goes with the first move or new game, and no way to begin loses the best" {
+  (save, kept) = each((damaged_save, "700"), (`{"journ`, ""))
+  tab = open_save(save)
+  is_full = each(false, true)
+  tab.set_storage_full(is_full)
+  begin(
+    tab,
+    each(
+      Beginning.button("Draw"),
+      :button("Draw while it's safe"),
+      :button("Go home"),
+      :new_tundra,
+      :same_tundra,
+    ),
+  )
+  expect not tab.is_visible(lost_game_message) and shown(tab, ".best") == kept
+
+  // If nothing could be saved, the damaged save is still there.
+  tab.reload()
+  expect tab.is_visible(lost_game_message) == is_full and shown(tab, ".best") == kept
+}
+
+test "the message stays through all that isn't a move or a new game" {
+  tab = open_save(damaged_save)
+  for key in ["n", "1", "escape"] { tab.press(key) }
+  for cover in [Cover.other_tab, :dialog("How to play"), :dialog("New game")] {
+    look_away(tab, cover)
+  }
+
+  wait(10m)
+  expect tab.is_visible(lost_game_message)
+  tab.reload()
+  expect tab.is_visible(lost_game_message) and shown(tab, ".best") == "700"
+}
+
+test "a save that's damaged while the page is open keeps its best too" {
+  (has_game, is_heard) = (each(false, true), each(false, true))
+  tab = if has_game { open_game() } else { open_tab("/") }
+  tab.store(:local, "lemming-year", damaged_save, is_heard: is_heard)
+
+  // A tab that still has the game plays on, so it has no loss to report.
+  expect tab.is_visible(lost_game_message) == (is_heard and not has_game)
+  expect shown(tab, ".best") == if is_heard { "700" } else { "" }
+  begin(tab, each(Beginning.button("Draw"), :new_tundra))
+  tab.reload()
+  expect shown(tab, ".best") == "700" and not tab.is_visible(lost_game_message)
+}
+
+test "a best that was kept from a damaged save is the one to beat" {
+  tab = open_save(damaged_save)
+  helpers.idle_through_game(tab, "send")
+  expect shown(tab, ".best, .total") == "700 | 5 lemmings"
+  expect not shown(tab, ".result").contains("Your best yet")
+}
+
+test "on a phone the message covers nothing but the picture, and no control moves as it goes" {
+  set_time_limit(120s)
+  tab = open_save(damaged_save)
+  (width, height) = each((320, 568), (360, 700), (700, 360))
+  tab.resize(width, height)
+  (message, turn) = (tab.bounding_box(role(:alert)), tab.bounding_box(css(".turn")))
+  expect tab.texts(role(:alert)) == [lost_game_message]
+  expect not message.overlaps(turn) and not message.overlaps(tab.bounding_box(css(".masthead")))
+  expect message.y >= 0.0 and message.y + message.height <= F64(height)
+  expect not tab.overflows_horizontally(css("html"))
+  tab.press("d")
+  expect tab.bounding_box(css(".turn")).y == turn.y
 }
