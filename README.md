@@ -20,8 +20,6 @@ It's written in Stet, whose pages are experimental. This one has only been tried
   before. So a good winter 1 brings its owls in winter 3, and none if its young are sent away first.
   The brief's "every good season breeds more owls a year later" could mean winter 2.
 - **Should a replayed tundra count toward the best?** It does, though its draws are known by then.
-- **Should the player be told of a damaged save?** It gives a fresh game with no best score, and
-  no message.
 
 ## The rules
 
@@ -54,6 +52,19 @@ The page also keeps a player from moving blind:
 - A move is dropped if another tab has changed the game and this one hasn't yet shown that. So is a
   new game, if the other tab's is still under way. A new game keeps the best score, whichever tab
   made it.
+
+If a save is damaged:
+
+- One that can't be read gives a fresh game, and "Your saved game couldn't be read, so this is a new
+  one." That stays until the player makes a move or starts a new game. It lies over the picture, so
+  it covers no control and no warning.
+- **The best is kept only if the save is still well-formed JSON, and its best of the earlier games
+  is a valid score,** which is a whole number from 0 up. Otherwise there's none, and it isn't
+  guessed at. The score of the game that couldn't be read is lost, even if it was finished.
+- A save whose best isn't valid can't be read, even if its moves are intact.
+- A saved move that the rules don't allow is skipped, with no message. A first visit has none either.
+- A tab that had read its game before the damage plays on with no message, and saves it again with
+  the next move.
 
 ## What's proved
 
@@ -100,14 +111,16 @@ or says, or what a click or a key does.
 - That no control of the tenth spring or the result loses a score from the best, and when the result
   says "Your best yet".
 - The summer's estimate of next winter's moss.
-- Saving, reloading, two tabs, damaged or full storage, the keys, an interrupted run of draws,
-  fitting a phone, and that nothing panics.
+- The rules above for a damaged save, at loading and while the page is open, and where the message
+  lies on three sizes of phone.
+- Saving, reloading, two tabs, full storage, the keys, an interrupted run of draws, fitting a phone,
+  and that nothing panics.
 
 ## What's checked as it runs
 
-A save is checked each time it's read: one that can't be read gives a fresh game, and a move in it
-that isn't allowed is skipped. Sums are guarded against overflow. The browser has no lock on its
-storage, so if two tabs save within a few milliseconds, one change may be lost.
+A save, and each move in it, is checked each time it's read. Sums are guarded against overflow. The
+browser has no lock on its storage, so if two tabs save within a few milliseconds, one change may be
+lost.
 
 ## The code
 
@@ -117,4 +130,5 @@ a change to a rule also changes any game that's saved. `session` has the state, 
 
 The page uses Stet's look, icons, dialogs, toasts, shortcuts and data table. The chart is drawn by
 hand, since there's no part for one. Tooltips are left out so that every rule can be read on a touch
-screen, and tabs because the summer's plans are a choice, which radio buttons suit.
+screen, and tabs because the summer's plans are a choice, which radio buttons suit. The message
+about a damaged save is the look's alert and not a toast, which would cover a phone's buttons.

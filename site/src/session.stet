@@ -5,6 +5,7 @@ import ./game { Game }
 import ./journal { Journal, Move, Tundra, last_tundra }
 import ./summer { Plan }
 
+const save_key = "lemming-year"
 const time_between_draws = 220ms
 
 // This outlasts a double click, a double tap or a key that's struck twice.
@@ -14,7 +15,15 @@ const time_to_see_notice = 500ms
 data Saved { journal: Journal, earlier_best: Size = 0 }
 Saved is Json
 
+// The part of a save that can still be read when its journal can't.
+data SavedBest { earlier_best: Size }
+SavedBest is Json
+
 var first_tundra = random_tundra()
+
+// The slot reads all of a save or none of it, so the best is also read by itself.
+var stored_best = read_stored_best()
+live other_tabs = storage.watch(save_key, on.outside_change: @stored_best = read_stored_best())
 
 // The summer's plan that the player is looking at, and hasn't yet confirmed.
 pub var draft: Plan? = none
@@ -23,7 +32,7 @@ pub var draft: Plan? = none
 var settled: Journal? = none
 
 live saved = storage.slot(
-  "lemming-year",
+  save_key,
   Saved { journal: Journal { tundra: @first_tundra } },
   on.outside_change: drop_intentions(),
 )
@@ -32,8 +41,13 @@ pub live played = @saved.value.journal
 pub live current = @played.replay()
 pub live tundra = @played.tundra
 pub live is_under_way = @played.is_under_way()
-pub live best = best_score(@current, @saved.value.earlier_best)
-pub live is_new_best = @best > @saved.value.earlier_best
+live best_to_beat = max(@saved.value.earlier_best, @stored_best)
+pub live best = best_score(@current, @best_to_beat)
+pub live is_new_best = @best > @best_to_beat
+
+// Whether this game stands in for one that couldn't be read. A tab that had read the save before it
+// was damaged still has that game, and plays on.
+pub live has_lost_game = @saved.is_unreadable and @saved.found is none
 
 // Whether the next draw is a risk that the player hasn't yet had time to see.
 pub live is_risk_unseen = @current.has_risky_draw() and @settled != @played
@@ -50,6 +64,21 @@ pub fn settle() {
 
 fn random_tundra() -> Tundra { 1 + Random.below(last_tundra) }
 
+fn read_stored_best() -> Size {
+  text = Storage.get(:local, save_key) else return 0
+  json.try_decode<SavedBest>(text)?.earlier_best else 0
+}
+
+// Moves and new games go through here, so that none writes over a best whose game can't be read.
+fn change_save<R: Owned>(make_change: pure fn(edit Saved) -> R) -> R {
+  newest_best = read_stored_best()
+  @stored_best = newest_best
+  @saved.change(it => {
+    it.earlier_best = max(it.earlier_best, newest_best)
+    make_change(edit it)
+  })
+}
+
 // Only a finished game counts.
 fn best_score(latest: Game, earlier_best: Size) -> Size {
   spec winters_ended = latest.past.size + if latest.season == :winter { 0 } else { 1 }
@@ -64,18 +93,25 @@ pub fn start(chosen: Tundra?) -> ignorable Bool {
   drop_intentions()
   seen = @played
   fresh = Journal { tundra: chosen else random_tundra() }
-  @saved.change(it => {
+  has_started = change_save(it => {
     if it.journal != seen and it.journal.is_under_way() { return false }
     it.earlier_best = best_score(it.journal.replay(), it.earlier_best)
     it.journal = fresh
     true
   })
+
+  // The slot only writes what has changed, and a new game may be just like the one that stood in.
+  if @saved.is_unreadable and not @saved.has_failed {
+    _ = Storage.set(:local, save_key, json.encode(@saved.value))
+  }
+
+  has_started
 }
 
 // The move is dropped if another tab has just made one, since it was chosen without seeing that.
 fn play(move: Move) {
   seen = @played
-  @saved.change(it => if it.journal == seen { it.journal.add(move) })
+  change_save(it => if it.journal == seen { it.journal.add(move) })
 }
 
 pub fn consider(plan: Plan) {

@@ -515,6 +515,7 @@ test "on a phone the message covers nothing but the picture, and no control move
   tab = open_save(damaged_save)
   (width, height) = each((320, 568), (360, 700), (700, 360))
   tab.resize(width, height)
+  tab.reload()
   (message, turn) = (tab.bounding_box(role(:alert)), tab.bounding_box(css(".turn")))
   expect tab.texts(role(:alert)) == [lost_game_message]
   expect not message.overlaps(turn) and not message.overlaps(tab.bounding_box(css(".masthead")))
