@@ -14,13 +14,6 @@ It's written in Stet, whose pages are experimental. This one has only been tried
     stet prove --thorough && stet test --thorough --scripts
     stet release        # writes the site to site/dist
 
-## Questions for the owner
-
-- **Should the owls follow the spring count instead?** They follow the colony that began the winter
-  before. So a good winter 1 brings its owls in winter 3, and none if its young are sent away first.
-  The brief's "every good season breeds more owls a year later" could mean winter 2.
-- **Should a replayed tundra count toward the best?** It does, though its draws are known by then.
-
 ## The rules
 
 - You start with 18 lemmings, and a bag of 10 sprigs (1 moss each), 3 cushions (2 moss each),
@@ -31,12 +24,14 @@ It's written in Stet, whose pages are experimental. This one has only been tried
   disaster: the foraging ends, and all the young are lost.
 - In summer the tokens go back. **Breed** doubles the colony and removes a sprig. **Dig** adds a
   tunnel. **Send some away** takes any but the last pair, and adds a cushion if half or more go.
-- A winter has **4 owls, plus 1 for every full 10 lemmings that began the winter before.** That's
-  how the brief's "last year's colony" is read here, so a boom gets one winter's grace.
+- A winter has **4 owls, plus 1 for every full 10 lemmings that began the winter before.** So a
+  good winter 1 brings its owls in winter 3, and none if its young are sent away first. That delay
+  is what makes the cycles.
 - The score is the lemmings sent away, plus those at home in the tenth spring.
 - A game is finished as soon as its tenth winter ends, by going home or by a disaster, and "Best"
   includes its score from then on. One that's given up sooner doesn't count. The result says "Your
   best yet" only if the score beats every earlier game's.
+- A replayed tundra counts toward the best, though its draws are known by then.
 
 The page also keeps a player from moving blind:
 

@@ -69,6 +69,17 @@ test "a score that only equals the best isn't the best yet" {
   expect not shown(tab, ".result").contains("Your best yet")
 }
 
+test "a replayed tundra counts toward the best" {
+  tab = open_game()
+  idle_through_game(tab, "dig")
+  tab.click("New game")
+  tab.type("Tundra number", "2")
+  tab.click("Start")
+  expect shown(tab, ".best") == "2"
+  idle_through_game(tab, "send")
+  expect shown(tab, ".best") == "5" and tab.is_visible("Tundra 2 · Your best yet")
+}
+
 test "a game that's given up in its tenth winter doesn't count" {
   tab = open_game()
   idle_to_last_winter(tab, "send")
