@@ -57,7 +57,8 @@ If a save is damaged:
   is a valid score,** which is a whole number from 0 up. Otherwise there's none, and it isn't
   guessed at. The score of the game that couldn't be read is lost, even if it was finished.
 - A save whose best isn't valid can't be read, even if its moves are intact.
-- A saved move that the rules don't allow is skipped, with no message. A first visit has none either.
+- A saved move that the rules don't allow is just skipped. That brings no message, and nor does a
+  first visit.
 - A tab that had read its game before the damage plays on with no message, and saves it again with
   the next move.
 

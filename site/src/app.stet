@@ -59,7 +59,9 @@ view Playing(current: Game, draft: Plan?) {
     <div class="board">
       <Scene current={current} draft={draft}/>
       if session.has_lost_game {
-        <p class="alert warning" role="alert">"Your saved game couldn't be read, so this is a new one."</p>
+        <p class="alert warning" role="alert">
+          "Your saved game couldn't be read, so this is a new one."
+        </p>
       }
       if current.season == :summer {
         <Planning current={current} draft={draft}/>
