@@ -4,9 +4,10 @@ A bag-building game for one, in a web page. You guide a lemming colony through t
 every good season breeds more owls into your bag a year later. It ends with a score, and a chart of
 the cycles that your choices made.
 
-Draw tokens in winter, and go home before the third owl. In summer, choose one plan. "How to play"
-has the rules and the keys. The browser keeps the game and your best score. Each game has a *tundra
-number*, which a friend can enter under "New game" to get the same draws for the same choices.
+Draw tokens in winter, spend some moss on a find if it's worth it, and go home before the third owl.
+In summer, choose one plan. "How to play" has the rules and the keys. The browser keeps the game and
+your best score. Each game has a *tundra number*, which a friend can enter under "New game" to get
+the same offers, and the same draws for the same choices.
 
 It's written in Stet, whose pages are experimental. This one has only been tried in Chromium.
 
@@ -20,8 +21,8 @@ It's written in Stet, whose pages are experimental. This one has only been tried
   1 tunnel and 4 owls.
 - A nest holds up to 6 lemmings, and 2 from each see the spring. Each moss feeds one young in every
   nest. A colony can shrink to one pair, but never dies out.
-- A tunnel that you draw cancels the next owl of that winter. The third owl that isn't canceled is a
-  disaster: the foraging ends, and all the young are lost.
+- A tunnel that you draw cancels the next owl of that winter. Any other owl is *out*, and three
+  out are a disaster: the foraging ends, and all the moss that isn't stored is lost.
 - In summer the tokens go back. **Breed** doubles the colony and removes a sprig. **Dig** adds a
   tunnel. **Send some away** takes any but the last pair, and adds a cushion if half or more go.
 - A winter has **4 owls, plus 1 for every full 10 lemmings that began the winter before.** So a
@@ -32,6 +33,29 @@ It's written in Stet, whose pages are experimental. This one has only been tried
   includes its score from then on. One that's given up sooner doesn't count. The result says "Your
   best yet" only if the score beats every earlier game's.
 - A replayed tundra counts toward the best, though its draws are known by then.
+- The top rank is "A legend of the north", from 2,000.
+
+A *find* costs young now, and pays in later winters. Each gives 1 moss when it's drawn, and then:
+
+- A **cloudberry** gives 2 more for each owl that's out.
+- A **root** gives 1 more for each tunnel drawn earlier that winter, used or not.
+- A **larder** stores all the moss that you hold, its own included. Stored moss feeds young even
+  after a disaster, so a colony can grow in one. Later moss isn't stored until another larder comes.
+- A **snowdrift** puts the latest owl that's out back in the bag. It never returns a canceled owl.
+
+Finds are bought with moss:
+
+- Winters 1 to 9 each offer two different finds. The pair depends only on the tundra and the year,
+  is never the same two years running, and is each of the six pairs about equally often.
+- A game's first find costs 3 moss, and each later one costs 2 more than the last.
+- While foraging, a player who holds enough moss may buy one of the two, once a winter. Unstored
+  moss is spent first. **Every moss gathered is spent, lost in a disaster or fed to the young,** and
+  only one of those.
+- The find joins next winter's bag for good, even after a disaster. This winter's bag and its coming
+  draws don't change, so the bag's list first has the find in summer. From then on it lists that
+  kind even when all of them have been drawn.
+- The summer's estimate includes the finds' effects, and assumes no purchase.
+- A game with no purchase has the same draws and score as it had before there were finds.
 
 The page also keeps a player from moving blind:
 
@@ -40,8 +64,10 @@ The page also keeps a player from moving blind:
   or the player comes back to the tab.
 - The spring's news gets the same half second, in the tenth spring too. Until then, leaving the
   spring is ignored, and its button is dimmed but keeps the focus.
-- An ignored press isn't carried out later, and doesn't make the wait longer. Safe draws, going home
-  and the summer's controls never wait.
+- An ignored press isn't carried out later, and doesn't make the wait longer. Safe draws, buying,
+  going home and the summer's controls never wait.
+- A purchase stops "Draw while it's safe", and starts a warning's half second over. One that's
+  refused does neither. A double click or tap on an offer buys it and does nothing else.
 - A held key counts once, and "Draw while it's safe" stops before the first risk.
 - "New game" asks before it gives up a game under way, and a key that's struck twice can't answer.
 - A move is dropped if another tab has changed the game and this one hasn't yet shown that. So is a
