@@ -102,3 +102,24 @@ test "a tundra goes on giving the draws that it always has" {
   expect initials.join(" ")
     == "sosccc scstso ostoos osstot stssts oststo ssooct ssttto ssctso ssotso"
 }
+
+// Takes a risk in each odd year, and follows each plan in turn.
+fn bold_score(tundra: Tundra) -> Int {
+  var game = Game()
+  for year in 1..=10 {
+    while game.has_free_draw() { make(:draw, edit game, tundra) }
+    if year % 2 == 1 and game.can_draw() { make(:draw, edit game, tundra) }
+    plans: List<Plan> = [:send(game.winter.spring_colony() / 2 - 1), :dig, :breed]
+    for move in [Move.go_home, :leave_spring, :follow(plans[year % 3]), :follow(:dig)] {
+      if is_allowed(move, game) { make(move, edit game, tundra) }
+    }
+  }
+
+  game.score()
+}
+
+// These were recorded from the last version that had no finds.
+test "a game with no purchase goes on giving the score that it always has" {
+  scores = List.filled_by(1000, i => bold_score(i + 1))
+  expect scores[..8] == [194, 278, 149, 133, 133, 94, 43, 74] and scores.sum() == 169_669
+}
