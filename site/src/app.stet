@@ -83,9 +83,11 @@ view Finished(current: Game) {
 
 view Facts(current: Game, draft: Plan?) {
   if current.season == :summer {
-    <BagList title="In the bag for winter {current.year() + 1}" contents={current.next_bag(draft)}/>
+    next = current.next_bag(draft)
+    <BagList title="In the bag for winter {current.year() + 1}" contents={next} owned={next}/>
   } else {
-    <BagList title="In the bag" contents={current.winter.forage.bag}/>
+    forage = current.winter.forage
+    <BagList title="In the bag" contents={forage.bag} owned={forage.packed}/>
   }
   <OwlForecast current={current} draft={draft}/>
   <section class="panel"><h2>"Your cycles"</h2><Chart current={current}/></section>

@@ -1,16 +1,29 @@
 // The bag, and the tokens that go in it.
 
-// `food` is how many young the token feeds in each nest.
+// `food` is the moss that the token always gives. A cloudberry or a root may give more.
 pub table Token | food: Int {
   sprig         | 1
   cushion       | 2
   tunnel        | 0
   owl           | 0
+  cloudberry    | 1
+  root          | 1
+  larder        | 1
+  snowdrift     | 1
 }
 
-// Tokens of a kind are all alike, so a bag is nothing but its four counts. The page lists these
+// Tokens of a kind are all alike, so a bag is nothing but its counts. The page lists these
 // same counts, and there's no hidden pile that could come to differ from them.
-pub data Bag { sprigs: Size, cushions: Size, tunnels: Size, owls: Size }
+pub data Bag {
+  sprigs: Size,
+  cushions: Size,
+  tunnels: Size,
+  owls: Size,
+  cloudberries: Size = 0,
+  roots: Size = 0,
+  larders: Size = 0,
+  snowdrifts: Size = 0,
+}
 
 pub fn Bag.count(self, token: Token) -> Size {
   match token {
@@ -18,21 +31,31 @@ pub fn Bag.count(self, token: Token) -> Size {
     :cushion => @cushions
     :tunnel => @tunnels
     :owl => @owls
+    :cloudberry => @cloudberries
+    :root => @roots
+    :larder => @larders
+    :snowdrift => @snowdrifts
   }
 }
 
-pub fn Bag.total(self) -> Int { @sprigs + @cushions + @tunnels + @owls }
+pub fn Bag.finds(self) -> Int { @cloudberries + @roots + @larders + @snowdrifts }
 
-pub fn Bag.has_moss(self) -> Bool { @sprigs + @cushions > 0 }
+pub fn Bag.total(self) -> Int { @sprigs + @cushions + @tunnels + @owls + @finds() }
+
+pub fn Bag.has_moss(self) -> Bool { @sprigs + @cushions + @finds() > 0 }
 
 // The tokens are numbered from 0, one kind after another, and a draw picks one of those numbers.
 pub fn Bag.token_at(self, pick: Int) -> Token {
   claim if 0 <= pick < @total() { @count(result) > 0 }
 
-  if pick < @sprigs { return :sprig }
-  if pick < @sprigs + @cushions { return :cushion }
-  if pick < @sprigs + @cushions + @tunnels { return :tunnel }
-  :owl
+  if pick < @first_pick(:cushion) { return :sprig }
+  if pick < @first_pick(:tunnel) { return :cushion }
+  if pick < @first_pick(:owl) { return :tunnel }
+  if pick < @first_pick(:cloudberry) { return :owl }
+  if pick < @first_pick(:root) { return :cloudberry }
+  if pick < @first_pick(:larder) { return :root }
+  if pick < @first_pick(:snowdrift) { return :larder }
+  :snowdrift
 }
 
 pub fn Bag.remove_at(edit self, pick: Int) -> Token {
@@ -41,14 +64,26 @@ pub fn Bag.remove_at(edit self, pick: Int) -> Token {
   claim every token: Token { @count(token) == old @count(token) - Int(token == result) }
 
   token = @token_at(pick)
-  match token {
-    :sprig => @sprigs -= 1
-    :cushion => @cushions -= 1
-    :tunnel => @tunnels -= 1
-    :owl => @owls -= 1
+  @add(token, -1)
+  token
+}
+
+pub fn Bag.add(edit self, token: Token, change: Int) {
+  require @count(token) + change >= 0
+  claim every kind: Token {
+    @count(kind) == old @count(kind) + if kind == token { change } else { 0 }
   }
 
-  token
+  match token {
+    :sprig => @sprigs += change
+    :cushion => @cushions += change
+    :tunnel => @tunnels += change
+    :owl => @owls += change
+    :cloudberry => @cloudberries += change
+    :root => @roots += change
+    :larder => @larders += change
+    :snowdrift => @snowdrifts += change
+  }
 }
 
 // The counts are the true odds: each kind comes out for just as many picks as the bag lists.
@@ -68,10 +103,15 @@ proof fn count_first_picks(bag: Bag, token: Token, picks: Int) {
 
 // The number of the first token of this kind.
 pub fn Bag.first_pick(self, token: Token) -> Int {
+  first_find = @sprigs + @cushions + @tunnels + @owls
   match token {
     :sprig => 0
     :cushion => @sprigs
     :tunnel => @sprigs + @cushions
     :owl => @sprigs + @cushions + @tunnels
+    :cloudberry => first_find
+    :root => first_find + @cloudberries
+    :larder => first_find + @cloudberries + @roots
+    :snowdrift => first_find + @cloudberries + @roots + @larders
   }
 }

@@ -11,3 +11,20 @@ test "a draw takes out just the token that was picked" {
   expect bag == Bag { sprigs: 0, cushions: 0, tunnels: 1, owls: 3 }
   expect not bag.has_moss()
 }
+
+test "the finds are numbered after the other tokens, and count as moss" {
+  var bag = Bag {
+    sprigs: 0,
+    cushions: 0,
+    tunnels: 1,
+    owls: 1,
+    cloudberries: 2,
+    roots: 1,
+    larders: 1,
+    snowdrifts: 1,
+  }
+
+  var taken = List<Token>()
+  while bag.has_moss() { taken.push(bag.remove_at(2)) }
+  expect taken == [:cloudberry, :cloudberry, :root, :larder, :snowdrift] and bag.total() == 2
+}

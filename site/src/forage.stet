@@ -2,20 +2,41 @@
 import ./bag { Bag, Token }
 
 pub const owls_for_disaster = 3
+pub const cloudberry_moss_per_owl = 2
 
 pub type Forage {
   // The bag as it was before the first draw.
   pub readonly packed: Bag,
   pub readonly bag: Bag,
+  // An owl that went back in the bag stays on this list, and is added again if it's drawn again.
   pub readonly drawn: List<Token> = [],
-  // The owls that no tunnel canceled.
+  // The moss that each drawn token gave.
+  pub readonly gains: List<Size> = [],
+  // The owls that no tunnel canceled, and no snowdrift put back.
   pub readonly owls_out: Size = 0,
+  pub readonly returned_owls: Size = 0,
   pub readonly unused_tunnels: Size = 0,
+  // The part of the moss that's safe from a disaster.
+  pub readonly stored: Size = 0,
 }
   // The listed contents are exact, since every token is either in the bag or has been drawn.
   claim every token: Token {
-    @bag.count(token) + @drawn.count(it => it == token) == @packed.count(token)
+    @bag.count(token) + @drawn.count(it => it == token)
+      == @packed.count(token) + if token == :owl { @returned_owls } else { 0 }
   }
+  claim @returned_owls <= @packed.snowdrifts - @bag.snowdrifts
+  claim @gains.size == @drawn.size
+  // Without a cloudberry or a root, the moss can be counted from the tokens in any order.
+  claim if @bag.cloudberries == @packed.cloudberries and @bag.roots == @packed.roots {
+    @gains.sum()
+      == @drawn.count(it => it == :sprig)
+        + 2 * @drawn.count(it => it == :cushion)
+        + @drawn.count(it => it == :larder)
+        + @drawn.count(it => it == :snowdrift)
+  }
+  // Only moss that's held can be stored, and only by a larder.
+  claim @stored <= @gains.sum()
+  claim if @bag.larders == @packed.larders { @stored == 0 }
   // Each tunnel that has been used has canceled just one owl.
   claim @packed.owls - @bag.owls - @owls_out == @packed.tunnels - @bag.tunnels - @unused_tunnels
   // The third owl is the last, and it never strikes while a tunnel is unused.
@@ -25,7 +46,8 @@ pub fn Forage.new(packed: Bag) -> Forage { Forage { packed, bag: packed } }
 
 pub fn Forage.is_disaster(self) -> Bool {
   // A disaster can be checked against the tokens on the table alone.
-  claim result == (@drawn.count(it => it == :owl) == @drawn.count(it => it == :tunnel) + 3)
+  spec owls_on_table = @drawn.count(it => it == :owl) - @returned_owls
+  claim result == (owls_on_table == @drawn.count(it => it == :tunnel) + 3)
 
   @owls_out == owls_for_disaster
 }
@@ -33,10 +55,20 @@ pub fn Forage.is_disaster(self) -> Bool {
 pub fn Forage.can_draw(self) -> Bool { not @is_disaster() and @bag.total() > 0 }
 
 // The moss drawn so far, whether or not it gets home.
-pub fn Forage.moss(self) -> Int {
-  claim result == @drawn.count(it => it == :sprig) + 2 * @drawn.count(it => it == :cushion)
+pub fn Forage.moss(self) -> Int { @gains.sum() }
 
-  @taken(:sprig) * Token.sprig.food + @taken(:cushion) * Token.cushion.food
+// The moss that feeds the young, if the foraging ends as it stands.
+pub fn Forage.fed(self) -> Int {
+  if @is_disaster() { @stored } else { @moss() }
+}
+
+// The moss that a token gives, if it's drawn at such a moment.
+pub fn gain_from(token: Token, owls_out: Size, tunnels_drawn: Size) -> Size {
+  match token {
+    :cloudberry => token.food + cloudberry_moss_per_owl * owls_out
+    :root => token.food + tunnels_drawn
+    else => token.food
+  }
 }
 
 pub fn Forage.used_tunnels(self) -> Int { @taken(:tunnel) - @unused_tunnels }
@@ -47,15 +79,35 @@ pub fn Forage.draw(edit self, pick: Int) {
   require @can_draw() and 0 <= pick < @bag.total()
   spec picked = old @bag.token_at(pick)
   claim @drawn == old @drawn + [picked] and @packed == old @packed
-  claim @owls_out == old @owls_out + Int(picked == :owl and old @unused_tunnels == 0)
+  spec returned = Int(picked == :snowdrift and old @owls_out > 0)
+  claim @owls_out == old @owls_out + Int(picked == :owl and old @unused_tunnels == 0) - returned
+  claim @returned_owls == old @returned_owls + returned
+  claim @moss()
+    == old @moss() + match picked {
+      :tunnel | :owl => 0
+      :sprig | :larder | :snowdrift => 1
+      :cushion => 2
+      :cloudberry => 1 + 2 * old @owls_out
+      :root => 1 + old @drawn.count(it => it == :tunnel)
+    }
 
+  claim @stored == if picked == :larder { @moss() } else { old @stored }
+
+  tunnels_drawn = @taken(:tunnel)
   token = @bag.remove_at(pick)
   @drawn.push(token)
+  @gains.push(gain_from(token, @owls_out, tunnels_drawn))
   match token {
-    :sprig | :cushion => {}
+    :sprig | :cushion | :cloudberry | :root => {}
     :tunnel => @unused_tunnels += 1
     :owl if @unused_tunnels > 0 => @unused_tunnels -= 1
     :owl => @owls_out += 1
+    :larder => @stored = @gains.sum()
+    :snowdrift => if @owls_out > 0 {
+      @owls_out -= 1
+      @returned_owls += 1
+      @bag.add(:owl, 1)
+    }
   }
 }
 

@@ -1,7 +1,7 @@
 const full_bag = Bag { sprigs: 5, cushions: 2, tunnels: 2, owls: 4 }
 
-fn after_drawing(tokens: [Token]) -> Forage {
-  var forage = Forage(full_bag)
+fn after_drawing(tokens: [Token], packed: Bag = full_bag) -> Forage {
+  var forage = Forage(packed)
   for token in tokens { forage.draw(forage.bag.first_pick(token)) }
   expect forage.drawn == tokens
   forage
@@ -41,4 +41,21 @@ test "an empty bag can't be drawn from" {
   var forage = Forage(Bag { sprigs: 1, cushions: 0, tunnels: 0, owls: 0 })
   forage.draw(0)
   expect not forage.can_draw() and not forage.is_disaster()
+}
+
+const rich_bag = Bag { ..full_bag, cloudberries: 3, roots: 2, larders: 2, snowdrifts: 2 }
+
+test "a root counts the tunnels drawn before it, used or not" {
+  forage = after_drawing([:root, :tunnel, :owl, :tunnel, :root], packed: rich_bag)
+  expect forage.gains == [1, 0, 0, 0, 3]
+}
+
+test "a larder stores the moss that's held, and later moss waits for another" {
+  expect after_drawing([:cushion, :larder, :sprig], packed: rich_bag).stored == 3
+  expect after_drawing([:cushion, :larder, :sprig, :larder], packed: rich_bag).stored == 5
+}
+
+test "an owl that went back doesn't feed a cloudberry, and can be canceled when it comes again" {
+  forage = after_drawing([:owl, :owl, :snowdrift, :cloudberry, :tunnel, :owl], packed: rich_bag)
+  expect (forage.moss(), forage.owls_out, forage.unused_tunnels, forage.bag.owls) == (4, 1, 0, 2)
 }

@@ -93,7 +93,8 @@ pub fn Game.can_draw(self) -> Bool {
 // Whether another draw is a foregone choice, with something to gain and nothing to lose.
 pub fn Game.has_free_draw(self) -> Bool {
   spec left = @winter.forage.bag
-  claim result == (@season == :winter and left.sprigs + left.cushions > 0 and not @has_risky_draw())
+  spec has_moss = left.total() > left.tunnels + left.owls
+  claim result == (@season == :winter and has_moss and not @has_risky_draw())
 
   @can_draw() and @winter.forage.bag.has_moss() and @winter.forage.warning() is not :risky(_, _)
 }

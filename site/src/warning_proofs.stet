@@ -31,20 +31,21 @@ pub proof fn spare_owls_count_down(before: Forage, pick: Int, spare: Int) {
   }
 }
 
-// Moss leaves the number of spare owls alone, and a tunnel adds one.
-pub proof fn only_a_tunnel_adds_a_spare_owl(before: Forage, pick: Int, spare: Int) {
+// Moss leaves the number of spare owls alone. A tunnel adds one, and so does an owl that goes back.
+pub proof fn only_a_tunnel_or_a_snowdrift_adds_a_spare_owl(before: Forage, pick: Int, spare: Int) {
   require before.can_draw() and before.warning() == :safe(spare)
   require 0 <= pick < before.bag.total()
 
   spec after = after_draw(before, pick).warning()
-  claim if before.bag.token_at(pick) is :sprig | :cushion { after == :safe(spare) }
+  claim if before.bag.token_at(pick) is :sprig | :cushion | :cloudberry | :root | :larder { after == :safe(spare) }
+  claim if before.bag.token_at(pick) == :snowdrift { after == :safe(spare + Int(before.owls_out > 0)) }
   claim if before.bag.token_at(pick) == :tunnel { after == :safe(spare + 1) or after == :clear }
 }
 
 // These are the lemmings that the warning says one more owl would leave.
-pub proof fn a_disaster_leaves_the_survivors(before: Winter, pick: Int) {
+pub proof fn a_disaster_leaves_what_was_said(before: Winter, pick: Int) {
   spec after = Winter { ..before, forage: after_draw(before.forage, pick) }
-  claim if after.forage.is_disaster() { after.spring_colony() == before.survivors() }
+  claim if after.forage.is_disaster() { after.spring_colony() == before.colony_after_disaster() }
 }
 
 pub proof fn stated_odds_are_exact(before: Forage, fatal: Int, total: Int) {

@@ -36,14 +36,22 @@ pub fn Winter.survivors(self) -> Colony {
 // The young that the moss drawn so far would feed, if it got home.
 pub fn Winter.young(self) -> Int { @nests() * @forage.moss() }
 
+// The young that the stored moss feeds, whatever happens.
+pub fn Winter.safe_young(self) -> Int { @nests() * @forage.stored }
+
+// The colony in spring, if the foraging ends in a disaster before any more is stored.
+pub fn Winter.colony_after_disaster(self) -> Colony { @survivors() + @safe_young() }
+
 // The colony in spring, if the foraging ends as it stands.
 pub fn Winter.spring_colony(self) -> Colony {
-  claim result == @nests() * if @forage.is_disaster() { 2 } else { 2 + @forage.moss() }
+  claim result
+    == @nests() * (2 + if @forage.is_disaster() { @forage.stored } else { @forage.moss() })
 
-  // A colony never gains by a disaster.
-  claim if @forage.is_disaster() { result <= @colony }
+  // A disaster is never better than going home, and only stored moss lets a colony grow in one.
+  claim result <= @nests() * (2 + @forage.moss())
+  claim if @forage.is_disaster() and @forage.stored == 0 { result <= @colony }
 
-  if @forage.is_disaster() { @survivors() } else { @survivors() + @young() }
+  if @forage.is_disaster() { @colony_after_disaster() } else { @survivors() + @young() }
 }
 
 // The least moss with which the colony doesn't shrink.

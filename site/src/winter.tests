@@ -1,7 +1,16 @@
 import ./bag { Bag, Token }
 
 fn winter_of(colony: Colony, tokens: [Token]) -> Winter {
-  var forage = Forage(Bag { sprigs: 5, cushions: 2, tunnels: 1, owls: 4 })
+  var forage = Forage(Bag {
+    sprigs: 5,
+    cushions: 3,
+    tunnels: 1,
+    owls: 4,
+    cloudberries: 3,
+    roots: 1,
+    larders: 1,
+  })
+
   for token in tokens { forage.draw(forage.bag.first_pick(token)) }
   Winter { colony, forage }
 }
@@ -17,4 +26,9 @@ test "each moss feeds one young in every nest" {
 test "a disaster loses all the young" {
   winter = winter_of(20, [:sprig, :cushion, :owl, :owl, :owl])
   expect winter.young() == 12 and winter.spring_colony() == 8
+}
+
+test "a cloudberry gives more for each owl that's out, and a root for each tunnel" {
+  winter = winter_of(18, [:cloudberry, :owl, :tunnel, :owl, :root, :cloudberry, :owl, :cloudberry])
+  expect winter.forage.gains == [1, 0, 0, 0, 2, 3, 0, 5] and winter.spring_colony() == 39
 }

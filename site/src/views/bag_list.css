@@ -8,8 +8,12 @@ b { font-size: 1.25rem; font-variant-numeric: tabular-nums; text-align: end }
 .cushion .share div { background: #58bd83 }
 .tunnel .share div { background: var(--earth) }
 .owl .share div { background: var(--owl) }
+.cloudberry .share div { background: #ff9d4d }
+.root .share div { background: #dc8fd0 }
+.larder .share div { background: #ffe08a }
+.snowdrift .share div { background: #8fd0ff }
 
-/* On a phone the counts make one row, which fits on the screen with the buttons. */
+/* On a phone the counts make one row, or two with finds, which fit on the screen with the buttons. */
 @media (max-width: 600px) {
   ul { grid-template-columns: repeat(4, auto) }
   li { grid-template-columns: auto 1fr; gap: 0.2rem 0.4rem; font-size: 0.75rem }

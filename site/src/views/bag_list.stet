@@ -1,18 +1,13 @@
 import ../bag { Bag, Token }
-import ./tokens { TokenFace, title_of }
+import ./tokens { TokenFace, effect_of, title_of }
 
-table effect_of(token: Token) -> Str {
-  :sprig   => "1 moss"
-  :cushion => "2 moss"
-  :tunnel  => "Cancels the next owl"
-  :owl     => "The third is a disaster"
-}
-
-pub view BagList(title: Str, contents: Bag) {
+// A find is listed if it's among those `owned`, even when it has been drawn.
+pub view BagList(title: Str, contents: Bag, owned: Bag) {
   <section class="panel bag">
     <header><h2>{title}</h2><p>{contents.total().with_noun("token", "tokens")}</p></header>
     <ul>
       for token in Token.all {
+        if token is not :sprig | :cushion | :tunnel | :owl and owned.count(token) == 0 { continue }
         count = contents.count(token)
         <li class={token.name} class.gone={count == 0}>
           <TokenFace token={token}/>

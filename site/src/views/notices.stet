@@ -19,7 +19,7 @@ pub fn warning_notice(now: Winter) -> Notice {
     :risky(fatal, total) => (
       Tone.tense,
       "{fatal} in {total} chance of disaster ({percent(fatal, total)}%)",
-      "One more owl leaves you with {now.survivors()} lemmings.",
+      "One more owl leaves you with {now.colony_after_disaster()} lemmings.",
     )
   }
 
@@ -35,7 +35,13 @@ pub fn spring_notice(ended: Winter) -> Notice {
   }
 
   if ended.forage.is_disaster() {
-    detail = "The young are lost, and the colony {change}."
+    saved = ended.forage.stored
+    detail = if saved > 0 {
+      "{saved} stored moss saves {ended.safe_young()} young, and the colony {change}."
+    } else {
+      "The young are lost, and the colony {change}."
+    }
+
     return Notice { tone: :grim, headline: "Disaster! The third owl strikes", detail }
   }
 

@@ -105,3 +105,47 @@ test "the spring's news tells a fall, a hold and a rise apart" {
     detail: "4 adults and {young} young see the spring.",
   }
 }
+
+fn later_winter(packed: Bag, tokens: [Token]) -> Winter {
+  var now = Winter { colony: 18, forage: Forage(packed) }
+  for token in tokens { draw(edit now, token, 1) }
+  now
+}
+
+const later_bag = Bag { sprigs: 10, cushions: 3, tunnels: 1, owls: 5 }
+
+test "the warning and the news of a disaster count the stored moss" {
+  var now = later_winter(Bag { ..later_bag, larders: 1 }, [
+    :cushion, :cushion, :larder, :cushion, :owl, :owl,
+  ])
+  expect (now.forage.moss(), now.forage.stored, now.spring_colony()) == (7, 5, 27)
+  expect warning_notice(now).detail.ends_with(" One more owl leaves you with 21 lemmings.")
+  draw(edit now, :owl, 1)
+  expect spring_notice(now).detail
+    == "5 stored moss saves 15 young, and the colony grows from 18 to 21."
+}
+
+test "a snowdrift puts an owl back, and the warning counts it in the bag" {
+  var now = later_winter(Bag { ..later_bag, snowdrifts: 1 }, [:owl, :owl])
+  expect warning_notice(now).headline.starts_with("3 in 18 ")
+  draw(edit now, :snowdrift, 1)
+  forage = now.forage
+  expect (forage.moss(), forage.owls_out, forage.bag.owls, forage.bag.total()) == (1, 1, 4, 18)
+  expect warning_notice(now).headline == "The next draw is safe"
+  draw(edit now, :owl, 1)
+  expect warning_notice(now).headline.starts_with("3 in 17 ")
+}
+
+test "a snowdrift never returns a canceled owl" {
+  now = later_winter(Bag { ..later_bag, snowdrifts: 1 }, [:tunnel, :owl, :snowdrift])
+  expect (now.forage.moss(), now.forage.bag.owls, now.forage.bag.total()) == (1, 4, 17)
+  expect warning_notice(now).detail.ends_with(" You can survive 2 more owls.")
+}
+
+test "a find counts as moss that's left in the bag" {
+  find = each(Token.cloudberry, :root, :larder, :snowdrift)
+  var packed = Bag { ..later_bag, sprigs: 0, cushions: 0 }
+  packed.add(find, 1)
+  expect not warning_notice(later_winter(packed, [])).detail.contains("no moss left")
+  expect warning_notice(later_winter(packed, [find])).detail.contains("no moss left")
+}

@@ -88,7 +88,7 @@ view WinterLife(current: Game) {
   <Burrow
     nests={nests_for(current.colony())}
     tunnels={forage.packed.tunnels}
-    pups={if forage.is_disaster() { 0 } else { forage.moss() }}
+    pups={forage.fed()}
   />
 }
 
