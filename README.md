@@ -46,7 +46,7 @@ A *find* costs young now, and pays in later winters. Each gives 1 moss when it's
 Finds are bought with moss:
 
 - Winters 1 to 9 each offer two different finds. The pair depends only on the tundra and the year,
-  is never the same two years running, and is each of the six pairs about equally often.
+  since each tundra goes round the six pairs in an order of its own.
 - A game's first find costs 3 moss, and each later one costs 2 more than the last.
 - While foraging, a player who holds enough moss may buy one of the two, once a winter. Unstored
   moss is spent first. **Every moss gathered is spent, lost in a disaster or fed to the young,** and

@@ -1,5 +1,6 @@
 // One winter's foraging: the tokens drawn so far, and the warning before the next one.
 import ./bag { Bag, Token }
+import ./finds { Find }
 
 pub const owls_for_disaster = 3
 pub const cloudberry_moss_per_owl = 2
@@ -18,6 +19,9 @@ pub type Forage {
   pub readonly unused_tunnels: Size = 0,
   // The part of the moss that's safe from a disaster.
   pub readonly stored: Size = 0,
+  // The find that has been bought for next winter's bag, and the moss that it cost.
+  pub readonly bought: Find? = none,
+  pub readonly spent: Size = 0,
 }
   // The listed contents are exact, since every token is either in the bag or has been drawn.
   claim every token: Token {
@@ -34,8 +38,10 @@ pub type Forage {
         + @drawn.count(it => it == :larder)
         + @drawn.count(it => it == :snowdrift)
   }
-  // Only moss that's held can be stored, and only by a larder.
-  claim @stored <= @gains.sum()
+  // No moss is spent or stored that wasn't gathered, and none is both.
+  claim @spent + @stored <= @gains.sum()
+  // Only a purchase spends moss, and only a larder stores it.
+  claim if @bought is none { @spent == 0 }
   claim if @bag.larders == @packed.larders { @stored == 0 }
   // Each tunnel that has been used has canceled just one owl.
   claim @packed.owls - @bag.owls - @owls_out == @packed.tunnels - @bag.tunnels - @unused_tunnels
@@ -54,11 +60,21 @@ pub fn Forage.is_disaster(self) -> Bool {
 
 pub fn Forage.can_draw(self) -> Bool { not @is_disaster() and @bag.total() > 0 }
 
-// The moss drawn so far, whether or not it gets home.
-pub fn Forage.moss(self) -> Int { @gains.sum() }
+pub fn Forage.gathered(self) -> Int { @gains.sum() }
+
+// The moss that's held, stored or not, and whether or not it gets home.
+pub fn Forage.moss(self) -> Int { @gathered() - @spent }
+
+pub fn Forage.lost(self) -> Int {
+  if @is_disaster() { @moss() - @stored } else { 0 }
+}
 
 // The moss that feeds the young, if the foraging ends as it stands.
 pub fn Forage.fed(self) -> Int {
+  // Every moss that's gathered is spent, lost in a disaster or fed to the young, and only one.
+  claim @spent + @lost() + result == @gains.sum() and @lost() >= 0 and result >= @stored
+  claim if not @is_disaster() { @lost() == 0 }
+
   if @is_disaster() { @stored } else { @moss() }
 }
 
@@ -92,6 +108,7 @@ pub fn Forage.draw(edit self, pick: Int) {
     }
 
   claim @stored == if picked == :larder { @moss() } else { old @stored }
+  claim @bought == old @bought and @spent == old @spent
 
   tunnels_drawn = @taken(:tunnel)
   token = @bag.remove_at(pick)
@@ -102,13 +119,25 @@ pub fn Forage.draw(edit self, pick: Int) {
     :tunnel => @unused_tunnels += 1
     :owl if @unused_tunnels > 0 => @unused_tunnels -= 1
     :owl => @owls_out += 1
-    :larder => @stored = @gains.sum()
+    :larder => @stored = @gains.sum() - @spent
     :snowdrift => if @owls_out > 0 {
       @owls_out -= 1
       @returned_owls += 1
       @bag.add(:owl, 1)
     }
   }
+}
+
+pub fn Forage.buy(edit self, find: Find, price: Size) {
+  proved require @bought is none and price <= @moss()
+  claim identical(self, Forage { ..old self, bought: find, spent: price, stored: @stored })
+
+  // Stored moss is only spent when there's no other.
+  claim @stored == old @stored - max(price - (old @moss() - old @stored), 0)
+
+  @stored = min(@stored, @moss() - price)
+  @bought = find
+  @spent = price
 }
 
 // `clear` means that too few owls are left for a disaster this winter. `safe` means that the colony

@@ -1,5 +1,6 @@
 // A whole game: ten winters, with a summer's plan between each and the next.
-import ./bag { Bag }
+import ./bag { Bag, Token }
+import ./finds { Find, first_price, price_step }
 import ./forage { Forage }
 import ./owls { owls_after, resident_owls }
 import ./summer { Plan }
@@ -41,8 +42,11 @@ spec fn follows(last: Year, next: Winter) -> Bool {
   spring = last.winter.spring_colony()
   planned = last.plan.bag_after(last.winter.forage.packed, spring)
   packed = next.forage.packed
+  bought = last.winter.forage.bought?.token
   packed.owls == 4 + last.winter.colony / 10
-    and packed == Bag { ..planned, owls: packed.owls }
+    and (every token: Token {
+      token == :owl or packed.count(token) == planned.count(token) + Int(bought == token)
+    })
     and next.colony == last.plan.colony_after(spring)
 }
 
@@ -77,9 +81,11 @@ pub fn Game.next_colony(self, plan: Plan?) -> Int {
   if plan is some(chosen) { chosen.colony_after(@colony()) } else { @colony() }
 }
 
-// Next winter's bag, after this plan if one has been chosen. Every drawn token goes back in.
+// Next winter's bag, after this plan if one has been chosen. Every drawn token goes back in, and
+// so does a find that has been bought.
 pub fn Game.next_bag(self, plan: Plan?) -> Bag {
-  refilled = Bag { ..@winter.forage.packed, owls: @next_owls() }
+  var refilled = Bag { ..@winter.forage.packed, owls: @next_owls() }
+  if @winter.forage.bought is some(find) { refilled.add(find.token, 1) }
   if plan is some(chosen) { chosen.bag_after(refilled, @winter.spring_colony()) } else { refilled }
 }
 
@@ -127,6 +133,54 @@ pub fn Game.draw(edit self, pick: Int) {
   if @winter.forage.is_disaster() { @season = :spring }
 }
 
+// A find from the last winter would come too late.
+pub fn Game.has_offers(self) -> Bool { @year() < years_in_game }
+
+// What a find costs this winter.
+pub fn Game.price(self) -> Size {
+  first_price + price_step * @past.count(year => year.winter.forage.bought is not none)
+}
+
+pub fn Game.can_buy(self) -> Bool {
+  spec now = @winter.forage
+  spec earlier_finds = @past.count(year => year.winter.forage.bought is not none)
+  claim result
+    == (@season == :winter
+      and @past.size < 9
+      and now.bought is none
+      and now.moss() >= 3 + 2 * earlier_finds)
+
+  forage = @winter.forage
+  @season == :winter and @has_offers() and forage.bought is none and forage.moss() >= @price()
+}
+
+// The colony in spring, if the player buys a find now and then goes home.
+pub fn Game.colony_after_buying(self) -> Int {
+  @winter.spring_colony() - @winter.nests() * @price()
+}
+
+pub fn Game.buy(edit self, find: Find) {
+  require @can_buy()
+  spec before = old @winter.forage
+  spec cost = 3 + 2 * (old @past).count(year => year.winter.forage.bought is not none)
+  claim @winter.forage.bought == find and @winter.forage.spent == cost
+  claim @winter.forage.moss() == before.moss() - cost
+  claim @winter.forage.stored == min(before.stored, before.moss() - cost)
+
+  // The colony is the one that the offer previewed.
+  claim @winter.spring_colony() == old @colony_after_buying()
+
+  // The foraging goes on, with the same bag and the same risk.
+  claim @winter.forage.packed == before.packed and @winter.forage.bag == before.bag
+  claim @winter.forage.drawn == before.drawn and @winter.forage.warning() == before.warning()
+  claim @season == :winter
+  claim @winter.colony == old @winter.colony and @past == old @past
+  claim @next_owls() == old @next_owls()
+
+  price = @price()
+  @winter.forage.buy(find, price)
+}
+
 pub fn Game.go_home(edit self) {
   require @season == :winter
   claim @season == :spring and @winter == old @winter and @past == old @past
@@ -158,7 +212,7 @@ pub fn Game.follow(edit self, plan: Plan) {
 
   // The year goes on record as it was played, and the next begins with every token in the bag.
   claim @past == old @past + [Year { winter: old @winter, plan }]
-  claim @season == :winter and @winter.forage.drawn.is_empty()
+  claim @season == :winter and @winter.forage.drawn.is_empty() and @winter.forage.bought is none
 
   // The bag and the colony are the ones that the summer previewed.
   claim @winter.forage.bag == old @next_bag(plan) and @winter.colony == old @next_colony(plan)

@@ -1,7 +1,7 @@
 import ./bag { Token }
 
 fn Game.spend_winter(edit self, tokens: [Token]) {
-  for token in tokens { @draw(@winter.forage.bag.first_pick(token)) }
+  @draw_all(tokens)
   if @season == :winter { @go_home() }
   @leave_spring()
 }
@@ -50,4 +50,53 @@ test "the luckiest game there is doesn't overflow" {
   }
 
   expect game.score() > 20_000_000
+}
+
+fn Game.draw_all(edit self, tokens: [Token]) {
+  for token in tokens { @draw(@winter.forage.bag.first_pick(token)) }
+}
+
+// A second winter with 18 lemmings, two owls out, and 7 moss of which 5 is stored.
+fn with_a_larder() -> Game {
+  var game = Game()
+  game.draw_all([:cushion, :cushion, :cushion, :sprig])
+  game.buy(:larder)
+  game.spend_winter([])
+  game.follow(:dig)
+  game.draw_all([:cushion, :cushion, :larder, :cushion, :owl, :owl])
+  game
+}
+
+test "stored moss lets a colony grow in a disaster, and the rest is lost" {
+  var game = with_a_larder()
+  game.draw_all([:owl])
+  expect (game.winter.colony, game.colony(), game.winter.forage.lost()) == (18, 21, 2)
+  expect not game.can_buy()
+}
+
+test "unstored moss is spent first, and the find is kept however the winter ends" {
+  var game = with_a_larder()
+  expect (game.price(), game.colony_after_buying()) == (5, 12)
+  game.buy(:root)
+  expect (game.winter.forage.moss(), game.winter.forage.stored) == (2, 2)
+  game.spend_winter(if each(false, true) { [:owl] } else { [] })
+  expect game.colony() == 12
+  game.follow(:dig)
+  expect game.winter.forage.bag
+    == Bag { sprigs: 10, cushions: 3, tunnels: 3, owls: 5, roots: 1, larders: 1 }
+}
+
+test "the price rises with each purchase and not with the years, and winter 10 sells nothing" {
+  var game = Game(), prices = List<Int>()
+  for year in 1..=10 {
+    game.draw_all(List.filled(10, Token.sprig) + [:cushion, :cushion, :cushion])
+    prices.push(game.price())
+    expect game.can_buy() == (year < 10)
+    if year % 2 == 1 { game.buy(:root) }
+    game.spend_winter([])
+    expect not game.can_buy()
+    if year < 10 { game.follow(:dig) }
+  }
+
+  expect prices == [3, 5, 5, 7, 7, 9, 9, 11, 11, 13] and game.winter.forage.packed.roots == 5
 }

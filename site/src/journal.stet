@@ -2,6 +2,7 @@
 // take back a draw, and no saved text, however it was edited, can give a game that breaks a rule.
 import json { Json }
 import random
+import ./finds { Find, pair_for }
 import ./game { Game, Year }
 import ./summer { Plan }
 
@@ -10,7 +11,7 @@ pub const last_tundra = 9999
 // The seed of a game's draws, which the player knows as the number of the tundra.
 pub type Tundra = Int where 1 <= it <= last_tundra, "Choose a tundra from 1 to 9999."
 
-pub type Move = draw | go_home | leave_spring | follow(Plan)
+pub type Move = draw | go_home | leave_spring | follow(Plan) | buy(Find)
 pub Move is Json
 
 pub data Journal { tundra: Tundra, moves: List<Move> = [] }
@@ -19,7 +20,7 @@ pub Journal is Json
 pub fn Journal.replay(self) -> Game {
   var game = Game()
   for move in @moves {
-    if is_allowed(move, game) { make(move, edit game, @tundra) }
+    if is_allowed(move, game, @tundra) { make(move, edit game, @tundra) }
   }
 
   game
@@ -35,19 +36,20 @@ pub fn Journal.is_under_way(self) -> Bool {
 // A move that isn't allowed now, such as going home twice, is ignored.
 pub fn Journal.add(edit self, move: Move) {
   claim @tundra == old @tundra
-  claim if is_allowed(move, old @replay()) {
+  claim if is_allowed(move, old @replay(), @tundra) {
     @moves == old @moves + [move]
   } else {
     @moves == old @moves
   }
 
-  if is_allowed(move, @replay()) { @moves.push(move) }
+  if is_allowed(move, @replay(), @tundra) { @moves.push(move) }
 }
 
-fn is_allowed(move: Move, game: Game) -> Bool {
+fn is_allowed(move: Move, game: Game, tundra: Tundra) -> Bool {
   // No move that the rules allow is refused.
   claim result == match (game.season, move) {
     (:winter, :draw) => game.winter.forage.bag.total() > 0
+    (:winter, :buy(find)) => game.can_buy() and pair_for(tundra, game.year()).has(find)
     (:summer, :follow(:send(leavers))) => 1 <= leavers <= game.colony() - 2
     (:winter, :go_home) | (:spring, :leave_spring) | (:summer, :follow(_)) => true
     else => false
@@ -58,11 +60,12 @@ fn is_allowed(move: Move, game: Game) -> Bool {
     :go_home => game.season == :winter
     :leave_spring => game.season == :spring
     :follow(plan) => game.can_follow(plan)
+    :buy(find) => game.can_buy() and pair_for(tundra, game.year()).has(find)
   }
 }
 
 fn make(move: Move, edit game: Game, tundra: Tundra) {
-  proved require is_allowed(move, game)
+  proved require is_allowed(move, game, tundra)
   spec before = old game.winter.forage
   claim match move {
     :draw =>
@@ -70,6 +73,8 @@ fn make(move: Move, edit game: Game, tundra: Tundra) {
     :go_home => game.season == :spring and game.winter == old game.winter
     :leave_spring => game.season is :summer | :over and game.winter == old game.winter
     :follow(plan) => game.past == old game.past + [Year { winter: old game.winter, plan }]
+    :buy(find) =>
+      game.winter.forage.bought == find and next_pick(game, tundra) == next_pick(old game, tundra)
   }
 
   // Once the tenth winter has ended, no move reopens the game or changes its score.
@@ -82,6 +87,7 @@ fn make(move: Move, edit game: Game, tundra: Tundra) {
     :go_home => game.go_home()
     :leave_spring => game.leave_spring()
     :follow(plan) => game.follow(plan)
+    :buy(find) => game.buy(find)
   }
 }
 

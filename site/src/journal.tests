@@ -111,7 +111,7 @@ fn bold_score(tundra: Tundra) -> Int {
     if year % 2 == 1 and game.can_draw() { make(:draw, edit game, tundra) }
     plans: List<Plan> = [:send(game.winter.spring_colony() / 2 - 1), :dig, :breed]
     for move in [Move.go_home, :leave_spring, :follow(plans[year % 3]), :follow(:dig)] {
-      if is_allowed(move, game) { make(move, edit game, tundra) }
+      if is_allowed(move, game, tundra) { make(move, edit game, tundra) }
     }
   }
 
@@ -122,4 +122,26 @@ fn bold_score(tundra: Tundra) -> Int {
 test "a game with no purchase goes on giving the score that it always has" {
   scores = List.filled_by(1000, i => bold_score(i + 1))
   expect scores[..8] == [194, 278, 149, 133, 133, 94, 43, 74] and scores.sum() == 169_669
+}
+
+test "only a find that's on offer can be bought, once a winter and by a player who can pay" {
+  find = Find.all[each(0..4)]
+  is_offered = pair_for(2, 1).has(find)
+  var journal = Journal { tundra: 2 }
+  for draws in 0..=12 {
+    var buyer = copy journal
+    for _ in 0..2 { buyer.add(:buy(find)) }
+    expect buyer.moves.size == draws + Int(is_offered and 4 <= draws < 12)
+    journal.add(:draw)
+  }
+}
+
+test "a purchase leaves the winter's coming draws alone" (tundra: Tundra) {
+  var plain = Journal { tundra }, buyer = Journal { tundra }
+  for _ in 0..18 {
+    plain.add(:draw)
+    for move in [Move.draw, :buy(pair_for(tundra, 1)[0])] { buyer.add(move) }
+  }
+
+  expect buyer.replay().winter.forage.drawn == plain.replay().winter.forage.drawn
 }

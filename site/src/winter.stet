@@ -33,7 +33,7 @@ pub fn Winter.survivors(self) -> Colony {
   @nests() * pair
 }
 
-// The young that the moss drawn so far would feed, if it got home.
+// The young that the moss that's held would feed, if it got home.
 pub fn Winter.young(self) -> Int { @nests() * @forage.moss() }
 
 // The young that the stored moss feeds, whatever happens.
@@ -46,6 +46,7 @@ pub fn Winter.colony_after_disaster(self) -> Colony { @survivors() + @safe_young
 pub fn Winter.spring_colony(self) -> Colony {
   claim result
     == @nests() * (2 + if @forage.is_disaster() { @forage.stored } else { @forage.moss() })
+  claim result == @nests() * (2 + @forage.fed())
 
   // A disaster is never better than going home, and only stored moss lets a colony grow in one.
   claim result <= @nests() * (2 + @forage.moss())

@@ -1,0 +1,33 @@
+// The finds that moss can buy: which are on offer, and what they cost.
+import json { Json }
+import random
+import ./bag { Token }
+
+pub table Find | token: Token {
+  cloudberry   | :cloudberry
+  root         | :root
+  larder       | :larder
+  snowdrift    | :snowdrift
+}
+
+pub Find is Json
+
+pub const first_price = 3
+pub const price_step = 2
+
+const pairs: List<List<Find>> = [
+  [:cloudberry, :root], [:cloudberry, :larder], [:cloudberry, :snowdrift],
+  [:root, :larder], [:root, :snowdrift], [:larder, :snowdrift],
+]
+
+// The draws' streams begin at 1000, so the offers share no luck with them.
+const offers_stream = 0
+
+// Each tundra goes round the six pairs in an order of its own.
+pub fn pair_for(tundra: Int, year: Int) -> List<Find> {
+  require year >= 1
+
+  var rng = random.stream(tundra, offers_stream), order = copy pairs
+  rng.shuffle(edit order)
+  order[(year - 1) % order.size]
+}
