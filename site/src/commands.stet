@@ -3,7 +3,7 @@ import widgets/shortcuts { Command }
 import ./session
 import ./summer { usual_leavers }
 
-pub type Order = draw | draw_while_safe | go_home | breed | dig | send | next
+pub type Order = draw | draw_while_safe | go_home | breed | dig | send | buy(offer: Int) | next
 
 pub const all: List<Command<Order>> = [
   Command { id: :draw, label: "Draw", keys: "d" },
@@ -13,6 +13,8 @@ pub const all: List<Command<Order>> = [
   Command { id: :breed, label: "Breed", keys: "1" },
   Command { id: :dig, label: "Dig", keys: "2" },
   Command { id: :send, label: "Send some away", keys: "3" },
+  Command { id: :buy(0), label: "Buy the first find", keys: "4" },
+  Command { id: :buy(1), label: "Buy the second find", keys: "5" },
 ]
 
 pub fn run(order: Order) {
@@ -23,6 +25,7 @@ pub fn run(order: Order) {
     :breed => session.consider(:breed)
     :dig => session.consider(:dig)
     :send => session.consider(:send(usual_leavers(session.current.colony())))
+    :buy(offer) => if session.offers.get(offer) is some(find) { session.buy(find) }
     :next if session.current.season == :spring => session.leave_spring()
     :next => session.follow_draft()
   }

@@ -69,3 +69,8 @@ pub fn idle_through_game(tab: BrowserTab, first_plan: Str) {
   idle_to_last_winter(tab, first_plan)
   end_winter(tab)
 }
+
+// The button of the first offer or the second, which are numbered 1 and 2.
+pub fn offer(number: Int) -> Text { css(".offer:nth-of-type({number})") }
+
+pub fn moss(tab: BrowserTab) -> Text { shown(tab, "dd.moss").cut(' ').0 }

@@ -1,6 +1,7 @@
 // The game that's being played. It's kept in the browser, and is the same in every tab.
 import json { Json }
 import storage
+import ./finds { Find, pair_for }
 import ./game { Game }
 import ./journal { Journal, Move, Tundra, last_tundra }
 import ./summer { Plan }
@@ -40,6 +41,13 @@ live saved = storage.slot(
 pub live played = @saved.value.journal
 pub live current = @played.replay()
 pub live tundra = @played.tundra
+
+pub live offers: List<Find> = if @current.has_offers() {
+  pair_for(@tundra, @current.year())
+} else {
+  []
+}
+
 pub live is_under_way = @played.is_under_way()
 live best_to_beat = max(@saved.value.earlier_best, @stored_best)
 pub live best = best_score(@current, @best_to_beat)
@@ -135,6 +143,13 @@ pub action draw_while_safe() {
     play(:draw)
     await sleep(time_between_draws)
   }
+}
+
+// A purchase that's refused leaves a run going.
+pub fn buy(find: Find) {
+  if not @current.can_buy() { return }
+  draw_while_safe.stop()
+  play(:buy(find))
 }
 
 pub fn go_home() {

@@ -7,7 +7,10 @@ with test_tabs
 type Input = mouse | finger | key(Text)
 
 fn press_draw_twice(tab: BrowserTab, input: Input) {
-  button = css(".moves .primary")
+  press_twice(tab, css(".moves .primary"), input)
+}
+
+fn press_twice(tab: BrowserTab, button: Str, input: Input) {
   match input {
     :mouse => tab.double_click(button)
     :finger => for _ in 0..2 { tab.tap(button) }
@@ -34,6 +37,32 @@ test "a double press on Draw takes two tokens while both are safe" {
   tab = open_game()
   press_draw_twice(tab, each(Input.mouse, :key("d")))
   expect tokens_drawn(tab) == 2
+}
+
+test "a double press on an offer buys it and does nothing else" {
+  set_time_limit(120s)
+  tab = open_game()
+  (width, height) = each((1280, 800), (375, 667))
+  tab.resize(width, height)
+  helpers.draw(tab, 11)
+  wait(1s)
+  before = tab.bounding_box(helpers.offer(2))
+  press_twice(
+    tab,
+    helpers.offer(2),
+    each(Input.mouse, :finger, :key("5"), :key("enter"), :key("space")),
+  )
+  wait(5s)
+  expect saved_journal(tab).moves == List.filled(11, Move.draw) + [:buy(:snowdrift)]
+  expect tab.bounding_box(helpers.offer(2)) == before
+}
+
+test "a purchase is dropped if another tab has just moved" {
+  tab = open_game()
+  helpers.draw(tab, 4)
+  save_unheard(tab, List.filled(5, Move.draw))
+  tab.press("4")
+  expect saved_journal(tab).moves == List.filled(5, Move.draw)
 }
 
 test "a risk can be taken once its warning has shown for half a second" {

@@ -4,6 +4,7 @@ import ../game { Game, years_in_game }
 import ../session
 import ../winter { Winter }
 import ./notices { Notice, spring_notice, warning_notice }
+import ./offers { Offers }
 import ./tokens { TokenFace }
 import ./tray { Tray }
 
@@ -25,6 +26,7 @@ pub view Foraging(current: Game) {
     </header>
     <Tray drawn={@now.forage.drawn}/>
     <Gauges now={@now} is_winter={@is_winter}/>
+    if current.has_offers() { <Offers current={current}/> }
     <NoticeBox notice={if @is_winter { warning_notice(@now) } else { spring_notice(@now) }}>
       // This isn't where the other buttons are, so a hurried click can't skip the news. While the
       // news is fresh it's only aria-disabled, so that it keeps the focus.

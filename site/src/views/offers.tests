@@ -1,0 +1,147 @@
+import test_tabs { BrowserTab, css, open_tab, wait }
+import ../helpers {
+  bag_counts, begin_winter, draw, end_winter, heading, moss, offer, open_game, open_save, pick,
+  shown, tokens_drawn,
+}
+
+with test_tabs
+
+fn open_offers(tab: BrowserTab) -> Int { [1, 2].count(number => tab.is_enabled(offer(number))) }
+
+test "the offers, what they do and the price show from the winter's start" {
+  tab = open_game()
+  expect shown(tab, ".offers p") == "With 3 moss, you can buy a find for later winters."
+  expect shown(tab, ".offer strong") == "Root | Snowdrift"
+  expect shown(tab, ".offer small")
+    == "1 moss, and 1 more per tunnel drawn | 1 moss, and puts an owl back in the bag"
+}
+
+test "a find costs young now, and is in next winter's bag" {
+  (number, name, average) = each((1, "root", "7.8"), (2, "snowdrift", "7.8"))
+  tab = open_game()
+  draw(tab, 3)
+  for key in ["4", "5"] { tab.press(key) }
+  expect moss(tab) == "2" and open_offers(tab) == 0
+  draw(tab, 1)
+  expect moss(tab) == "4" and open_offers(tab) == 2 and shown(tab, ".turn .colony") == "18 (+0)"
+  expect shown(tab, ".offers p") == "Buy one for 3 moss, and going home gives 9 lemmings."
+
+  tab.click(offer(number))
+  for _ in 0..2 {
+    expect moss(tab) == "1" and shown(tab, ".turn .colony") == "9 (−9)" and open_offers(tab) == 0
+    expect tab.is_visible("14 tokens") and bag_counts(tab) == "8 | 2 | 1 | 3"
+    expect shown(tab, ".offers p") == "For 3 moss, a {name} joins next winter's bag."
+    tab.reload()
+  }
+
+  draw(tab, 7)
+  expect [5, 6, 7, 8, 9, 10, 11]
+      .filter_map(n => tab.attribute(css(".tray li:nth-child({n})"), "aria-label"))
+      .join(", ")
+    == "Moss sprig, Used tunnel, Canceled owl, Owl, Moss sprig, Moss sprig, Moss cushion"
+  for key in ["4", "5"] { tab.press(key) }
+  expect moss(tab) == "6" and open_offers(tab) == 0
+  end_winter(tab)
+  pick(tab, "dig")
+  expect shown(tab, ".prospects")
+    == "With no risks taken, winter 2 averages {average} moss: 24 lemmings become about 39."
+  begin_winter(tab)
+  expect tab.is_visible("21 tokens") and bag_counts(tab) == "10 | 3 | 2 | 5 | 1"
+  expect shown(tab, ".bag .{name} b") == "1"
+  expect shown(tab, ".offers p") == "With 5 moss, you can buy a find for later winters."
+}
+
+test "a purchase starts a warning's half second over, and its find outlasts a disaster" {
+  (key, name) = each(("4", "root"), ("5", "snowdrift"))
+  tab = open_game()
+  draw(tab, 8)
+  wait(1s)
+  tab.press(key)
+  expect moss(tab) == "2" and shown(tab, ".notice strong").starts_with("1 in 10 ")
+  wait(450ms)
+  for pressed in ["d", "4", "5"] { tab.press(pressed) }
+  expect tokens_drawn(tab) == 8
+  wait(50ms)
+  tab.press("d")
+  expect tokens_drawn(tab) == 9
+  draw(tab, 3)
+  expect tab.is_visible("Disaster! The third owl strikes")
+    and shown(tab, ".turn .colony") == "6 (−12)"
+  end_winter(tab)
+  pick(tab, "dig")
+  begin_winter(tab)
+  expect shown(tab, ".bag .{name} b") == "1"
+}
+
+test "buying doesn't wait for a new warning" {
+  tab = open_game()
+  draw(tab, 8)
+  expect tab.is_disabled("Risk a draw")
+  tab.click(offer(1))
+  expect moss(tab) == "2"
+}
+
+test "a purchase stops a run of safe draws, and one that's refused doesn't" {
+  tab = open_game()
+  for key in ["s", "4"] { tab.press(key) }
+  wait(700ms)
+  expect tokens_drawn(tab) == 4
+  tab.press("4")
+  wait(5s)
+  expect tokens_drawn(tab) == 4 and moss(tab) == "1"
+}
+
+test "nothing can be bought in spring or summer, or behind a dialog" {
+  tab = open_game()
+  draw(tab, 11)
+  tab.click("How to play")
+  for key in ["4", "escape", "h", "4", "5"] { tab.press(key) }
+  expect moss(tab) == "9"
+    and open_offers(tab) == 0
+    and tab.is_visible("You bought no find this winter.")
+  end_winter(tab)
+  for key in ["2", "4", "5", "n"] { tab.press(key) }
+  expect heading(tab) == "Winter 2" and bag_counts(tab) == "10 | 3 | 2 | 5"
+}
+
+test "two tabs buy one find between them" {
+  first = open_game()
+  draw(first, 11)
+  second = open_tab("/")
+  first.press("4")
+  second.press("5")
+  expect moss(first) == "6" and shown(second, ".bought strong") == "Root"
+}
+
+test "a game that was saved before there were finds can buy one" {
+  tab = open_save(
+    `{"journal":{"tundra":2,"moves":["draw","draw","draw","draw"]},"earlier_best":700}`
+  )
+  expect tab.is_visible("14 tokens") and moss(tab) == "4" and shown(tab, ".best") == "700"
+  expect tab.count(css(".alert")) == 0 and open_offers(tab) == 2
+  tab.click(offer(each(1, 2)))
+  expect moss(tab) == "1" and shown(tab, ".best") == "700"
+}
+
+test "a tundra makes the same nine offers whatever is chosen, and none in winter 10" {
+  set_time_limit(120s)
+  (keys, plan) = each(("h", "breed"), ("5", "dig"))
+  tab = open_game()
+  var seen = List<Text>()
+  for _ in 1..=9 {
+    seen.push(tab.texts(css(".offer strong")).map(name => name.first_bytes(1)).join(""))
+    if keys == "5" { tab.press("s") }
+    wait(10s)
+    tab.press(keys)
+    end_winter(tab)
+    pick(tab, plan)
+    begin_winter(tab)
+  }
+
+  expect seen.join(" ") == "RS CL CS LS RL CR RS CL CS"
+  tab.press("s")
+  wait(10s)
+  before = moss(tab)
+  for key in ["4", "5"] { tab.press(key) }
+  expect heading(tab) == "Winter 10" and tab.count(css(".offers")) == 0 and moss(tab) == before
+}
