@@ -12,6 +12,8 @@ pub table Token | food: Int {
   snowdrift     | 1
 }
 
+pub fn Token.is_find(self) -> Bool { self is :cloudberry | :root | :larder | :snowdrift }
+
 // Tokens of a kind are all alike, so a bag is nothing but its counts. The page lists these
 // same counts, and there's no hidden pile that could come to differ from them.
 pub data Bag {

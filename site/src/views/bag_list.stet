@@ -7,7 +7,7 @@ pub view BagList(title: Str, contents: Bag, owned: Bag) {
     <header><h2>{title}</h2><p>{contents.total().with_noun("token", "tokens")}</p></header>
     <ul>
       for token in Token.all {
-        if token is not :sprig | :cushion | :tunnel | :owl and owned.count(token) == 0 { continue }
+        if token.is_find() and owned.count(token) == 0 { continue }
         count = contents.count(token)
         <li class={token.name} class.gone={count == 0}>
           <TokenFace token={token}/>

@@ -4,6 +4,7 @@ dd { color: var(--snow); font-size: 1.6rem; font-weight: 700; line-height: 2.2re
 dd small { font-size: 0.8rem; font-weight: 400; line-height: 1 }
 .tunnels { color: var(--earth) }
 .moss { color: var(--moss) }
+.stored { color: #ffe08a; font-weight: 600 }
 .colony { color: var(--lemming) }
 
 .perches { --token-size: 1.9rem; display: flex; align-items: center; gap: 0.3rem; height: 2.2rem }

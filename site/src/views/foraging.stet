@@ -24,7 +24,7 @@ pub view Foraging(current: Game) {
         }
       </p>
     </header>
-    <Tray drawn={@now.forage.drawn}/>
+    <Tray forage={@now.forage}/>
     <Gauges now={@now} is_winter={@is_winter}/>
     if current.has_offers() { <Offers current={current}/> }
     <NoticeBox notice={if @is_winter { warning_notice(@now) } else { spring_notice(@now) }}>
@@ -86,7 +86,12 @@ view Gauges(now: Winter, is_winter: Bool) {
     </div>
     <div><dt>"Unused tunnels"</dt><dd class="tunnels">"{now.forage.unused_tunnels}"</dd></div>
     <div>
-      <dt>"Moss"</dt>
+      <dt>
+        "Moss"
+        if now.forage.packed.larders > 0 {
+          " " <span class="stored">"({now.forage.stored} stored)"</span>
+        }
+      </dt>
       <dd class="moss">
         "{now.forage.moss()} "<small>"({now.moss_to_hold()} to break even)"</small>
       </dd>

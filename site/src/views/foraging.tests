@@ -1,5 +1,7 @@
 import test_tabs { BrowserTab, css, open_tab, wait }
-import ../helpers { bag_counts, begin_winter, draw, end_winter, heading, open_game, pick, shown }
+import ../helpers {
+  bag_counts, begin_winter, draw, end_winter, heading, open_game, pick, shown, tray_labels,
+}
 
 with test_tabs
 
@@ -137,4 +139,53 @@ test "going home stops a run, so that it doesn't go on into the next winter" {
   begin_winter(tab)
   wait(10s)
   expect heading(tab) == "Winter 2" and tab.is_visible("20 tokens")
+}
+
+// Buys a find after the first winter's safe draws, and sends away all but 18 lemmings.
+fn open_second_winter(tundra: Int, find: Str, leavers: Int) -> BrowserTab {
+  tab = open_game(tundra: tundra)
+  tab.press("s")
+  wait(5s)
+  tab.click(css(".offer", showing: "Buy a {find}"))
+  end_winter(tab)
+  pick(tab, "send")
+  tab.type("Lemmings to send away", "{leavers}")
+  begin_winter(tab)
+  expect shown(tab, ".turn header p").starts_with("18 lemmings")
+    and bag_counts(tab) == "10 | 3 | 1 | 5 | 1"
+  tab
+}
+
+test "the tray shows what a snowdrift gave, and which owl went back" {
+  tab = open_second_winter(435, "snowdrift", 3)
+  draw(tab, 2)
+  expect notice(tab).starts_with("3 in 18 ")
+  draw(tab, 1)
+  expect tray_labels(tab) == ["Owl", "Returned owl", "Snowdrift, 1 moss"]
+  expect tab.is_visible(css("li.returned:nth-child(2) b"))
+    and shown(tab, ".tray li:last-child b") == "+1"
+  expect bag_counts(tab) == "10 | 3 | 1 | 4 | 0" and tab.is_visible("18 tokens")
+  expect shown(tab, ".turn dd").starts_with("1 of 3 | 0 | 1 ") and tab.count(css(".landed")) == 1
+  expect tab.is_visible("The next draw is safe")
+  draw(tab, 1)
+  expect notice(tab).starts_with("3 in 17 ")
+}
+
+test "no owl goes back when the only one was canceled" {
+  tab = open_second_winter(5364, "snowdrift", 15)
+  draw(tab, 3)
+  expect tray_labels(tab) == ["Used tunnel", "Canceled owl", "Snowdrift, 1 moss"]
+  expect bag_counts(tab) == "10 | 3 | 0 | 4 | 0" and tab.is_visible("17 tokens")
+  expect notice(tab).ends_with("You can survive 2 more owls.")
+}
+
+test "the gauge shows the stored moss, and a disaster's news says that it was saved" {
+  tab = open_second_winter(4050, "larder", 6)
+  expect shown(tab, ".stored") == "(0 stored)"
+  draw(tab, 4)
+  expect shown(tab, ".stored, .turn .moss") == "(1 stored) | 2 (4 to break even)"
+  expect notice(tab).ends_with("One more owl leaves you with 9 lemmings.")
+  draw(tab, 1)
+  expect shown(tab, ".notice p")
+    == "1 stored moss saves 3 young, and the colony falls from 18 to 9."
 }

@@ -1,7 +1,7 @@
 import test_tabs { BrowserTab, css, open_tab, wait }
 import ../helpers {
   bag_counts, begin_winter, draw, end_winter, heading, moss, offer, open_game, open_save, pick,
-  shown, tokens_drawn,
+  shown, tokens_drawn, tray_labels,
 }
 
 with test_tabs
@@ -35,9 +35,7 @@ test "a find costs young now, and is in next winter's bag" {
   }
 
   draw(tab, 7)
-  expect [5, 6, 7, 8, 9, 10, 11]
-      .filter_map(n => tab.attribute(css(".tray li:nth-child({n})"), "aria-label"))
-      .join(", ")
+  expect tray_labels(tab)[4..].join(", ")
     == "Moss sprig, Used tunnel, Canceled owl, Owl, Moss sprig, Moss sprig, Moss cushion"
   for key in ["4", "5"] { tab.press(key) }
   expect moss(tab) == "6" and open_offers(tab) == 0

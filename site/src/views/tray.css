@@ -26,10 +26,18 @@ ol {
 li { position: relative; width: var(--token-size); margin: 0; border-radius: 50%; box-shadow: -2px 3px 6px #0008; animation: land 0.3s ease-out }
 .spent { filter: grayscale(0.6) brightness(0.6) }
 .spent::after { content: ""; position: absolute; inset: 46% 0; rotate: -45deg; background: var(--night) }
+.returned > :global(svg) { opacity: 0.3 }
+
+/* A mark stays above the tokens that overlap its own, and neighbors' marks keep apart. */
+b { position: absolute; z-index: 1; top: -0.3rem; left: -0.15rem; padding: 0.1em 0.25em; border: 1px solid var(--night); border-radius: 1rem; background: var(--moss); color: var(--night); font-size: 0.85rem; line-height: 1 }
+li:nth-child(even) b { top: auto; bottom: -0.3rem }
+b :global(svg) { display: block; width: 1em; height: 1em; stroke-width: 3 }
+.returned b { background: #8fd0ff }
 
 @keyframes land { from { opacity: 0; transform: translate(-2rem, -1rem) rotate(-120deg) scale(0.5) } }
 @keyframes shake { 30% { rotate: 9deg } 70% { rotate: -6deg } }
 
 @media (max-width: 600px) {
   .tray { --token-size: 2.6rem; gap: 0.5rem; height: 4.25rem; padding-inline: 0.5rem; font-size: 0.8rem; line-height: 1.25 }
+  b { padding-inline: 0.15em; font-size: 0.7rem }
 }

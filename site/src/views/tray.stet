@@ -1,5 +1,7 @@
 // The tokens that have been drawn this winter, in order.
+import icons { Icon }
 import ../bag { Token }
+import ../forage { Forage }
 import ./tokens { TokenFace, title_of }
 
 // The positions of the owls that were canceled, and of the tunnels that did it.
@@ -16,26 +18,49 @@ fn spent_positions(drawn: [Token]) -> Set<Int> {
   spent
 }
 
-table label_of(token: Token, is_spent: Bool) -> Str {
-  :owl    | true => "Canceled owl"
-  :tunnel | true => "Used tunnel"
-  _       | _    => title_of(token)
+// The positions of the owls that went back in the bag. A snowdrift takes the latest that's out.
+fn returned_positions(drawn: [Token]) -> Set<Int> {
+  spent = spent_positions(drawn)
+  var returned = Set<Int>(), out = List<Int>()
+  for at, token in drawn {
+    if token == :owl and not spent.has(at) { out.push(at) }
+    if token == :snowdrift and out.pop() is some(owl) { returned.add(owl) }
+  }
+
+  returned
 }
 
-pub view Tray(drawn: List<Token>) {
-  live spent = spent_positions(drawn)
+fn label_of(token: Token, gain: Int, is_spent: Bool, is_returned: Bool) -> Text {
+  match token {
+    :owl if is_returned => "Returned owl"
+    :owl if is_spent => "Canceled owl"
+    :tunnel if is_spent => "Used tunnel"
+    else => if token.is_find() { "{title_of(token)}, {gain} moss" } else { title_of(token) }
+  }
+}
+
+pub view Tray(forage: Forage) {
+  live spent = spent_positions(forage.drawn)
+  live returned = returned_positions(forage.drawn)
 
   <div class="tray">
-    <Pouch key={drawn.size}/>
-    if drawn.is_empty() {
+    <Pouch key={forage.drawn.size}/>
+    if forage.drawn.is_empty() {
       <p>
         "Few adults see the spring. Draw moss to feed the young, and go home before the third owl."
       </p>
     } else {
       <ol aria-label="Tokens drawn">
-        for at, token in drawn key at {
-          <li class.spent={@spent.has(at)} aria-label={label_of(token, @spent.has(at))}>
+        for at, token in forage.drawn key at {
+          (gain, is_spent, is_returned) = (forage.gains[at], @spent.has(at), @returned.has(at))
+          <li
+            class.spent={is_spent}
+            class.returned={is_returned}
+            aria-label={label_of(token, gain, is_spent, is_returned)}
+          >
             <TokenFace token={token}/>
+            if token.is_find() { <b>"+{gain}"</b> }
+            if is_returned { <b><Icon name={icons.undo_2}/></b> }
           </li>
         }
       </ol>
