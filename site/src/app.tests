@@ -93,8 +93,18 @@ fn Scorekeeper.play_winter(edit self, tab: BrowserTab, year: Int) {
   end_winter(tab)
   @colony = tally.spring()
   @packed[3] = 4 + autumn / 10
-  harvest = if tally.out == 3 { "{tally.moss} lost" } else { "{tally.moss}" }
-  @ledger.extend(["{year}", "{autumn}", "{owls}", harvest, "{@colony}"])
+  (lost, fed) = if tally.out == 3 { ("{tally.moss} lost", "0") } else { ("0", "{tally.moss}") }
+  @ledger.extend([
+    "{year}",
+    "{autumn}",
+    "{owls}",
+    "{tally.moss}",
+    "0",
+    lost,
+    fed,
+    "{@colony}",
+    "None",
+  ])
   @springs.push("{@colony}")
   @owls.push("{owls}")
 }

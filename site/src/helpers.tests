@@ -76,5 +76,7 @@ pub fn offer(number: Int) -> Text { css(".offer:nth-of-type({number})") }
 pub fn moss(tab: BrowserTab) -> Text { shown(tab, "dd.moss").cut(' ').0 }
 
 pub fn tray_labels(tab: BrowserTab) -> List<Text> {
-  List.filled_by(tokens_drawn(tab), i => i + 1).filter_map(n => tab.attribute(css(".tray li:nth-child({n})"), "aria-label"))
+  List
+    .filled_by(tokens_drawn(tab), i => i + 1)
+    .filter_map(n => tab.attribute(css(".tray li:nth-child({n})"), "aria-label"))
 }

@@ -34,7 +34,8 @@ pub fn Plan.colony_after(self, colony: Colony) -> Int {
 pub fn Plan.rests_moss(self, colony: Colony) -> Bool { @leavers() * 2 >= colony }
 
 pub fn Plan.bag_after(self, bag: Bag, colony: Colony) -> Bag {
-  claim result == Bag { ..bag, sprigs: result.sprigs, cushions: result.cushions, tunnels: result.tunnels }
+  claim result
+    == Bag { ..bag, sprigs: result.sprigs, cushions: result.cushions, tunnels: result.tunnels }
   claim result.sprigs == bag.sprigs - Int(self == :breed and bag.sprigs > 0)
   claim result.tunnels == bag.tunnels + Int(self == :dig)
 

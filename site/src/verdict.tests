@@ -1,7 +1,19 @@
 import ./summer { Plan }
 
 fn counted(year: Int, autumn: Int, owls: Int, spring: Int, plan: Plan) -> Census {
-  Census { year, autumn, owls, moss: 0, is_disaster: false, spring, plan }
+  Census {
+    year,
+    autumn,
+    owls,
+    moss: 0,
+    find: none,
+    spent: 0,
+    lost: 0,
+    fed: 0,
+    is_disaster: false,
+    spring,
+    plan,
+  }
 }
 
 expect [2, 99, 100, 850].map(rank_for) == [:owl_food, :owl_food, :survivor, :legend]

@@ -37,8 +37,14 @@ pub proof fn only_a_tunnel_or_a_snowdrift_adds_a_spare_owl(before: Forage, pick:
   require 0 <= pick < before.bag.total()
 
   spec after = after_draw(before, pick).warning()
-  claim if before.bag.token_at(pick) is :sprig | :cushion | :cloudberry | :root | :larder { after == :safe(spare) }
-  claim if before.bag.token_at(pick) == :snowdrift { after == :safe(spare + Int(before.owls_out > 0)) }
+  claim if before.bag.token_at(pick) is :sprig | :cushion | :cloudberry | :root | :larder {
+    after == :safe(spare)
+  }
+
+  claim if before.bag.token_at(pick) == :snowdrift {
+    after == :safe(spare + Int(before.owls_out > 0))
+  }
+
   claim if before.bag.token_at(pick) == :tunnel { after == :safe(spare + 1) or after == :clear }
 }
 

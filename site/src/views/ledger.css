@@ -1,6 +1,16 @@
 .lost { color: var(--alarm) }
 
-@media (max-width: 600px) {
-  .panel :global(:is(td, th)) { padding-inline: 0.25rem; font-size: 0.75rem }
-  .panel :global(th button) { gap: 0; margin: 0; padding-inline: 0; font-size: inherit }
+@media (max-width: 1020px) {
+  .panel :global(:is(td, th)) { padding-inline: 0.3rem }
+}
+
+/* At this width the table makes each year a card. It has two rows, with the moss in the second. */
+@media (max-width: 768px) {
+  .panel :global(tbody tr) { display: grid; grid-template-columns: 3fr 5fr 4fr 4fr 7fr; align-items: start; gap: 0.3rem 0.5rem; padding-inline: 0 }
+  .panel :global(tbody tr::before), .panel :global(tbody tr::after) { display: none }
+  .panel :global(td) { display: block; min-width: 0; margin: 0; padding: 0; line-height: 1.25; text-align: start; white-space: normal }
+  .panel :global(td:is(:nth-child(n + 4):nth-child(-n + 7), :nth-child(9))) { order: 10 }
+  .panel :global(td::before) { position: static; display: block; float: none; width: auto; margin: 0; color: var(--faint); font-size: 0.75rem; font-weight: 400 }
+  .panel :global(td:first-child) { color: var(--lemming) }
+  .panel :global(td:first-child::before) { content: "Year" }
 }

@@ -3,12 +3,17 @@ import fields
 import extra/data_table
 import ../census { Census, history }
 import ../game { Game }
+import ./tokens { title_of }
 
 data Entry {
   year: Int,
   autumn: Int,
   owls: Int,
   moss: Int,
+  spent: Int,
+  lost: Int,
+  fed: Int,
+  find: Text,
   spring: Int?,
   then: Text,
   is_disaster: Bool,
@@ -22,6 +27,10 @@ fn entry_for(row: Census) -> Entry {
     autumn: row.autumn,
     owls: row.owls,
     moss: row.moss,
+    spent: row.spent,
+    lost: row.lost,
+    fed: row.fed,
+    find: if row.find is some(find) { title_of(find.token) } else { "None" },
     spring: row.spring,
     is_disaster: row.is_disaster,
     then: match row.plan {
@@ -39,7 +48,11 @@ pub view Ledger(current: Game) {
     data_table.column("autumn", "Autumn", numeric: true),
     data_table.column("owls", "Owls", numeric: true),
     data_table.column("moss", "Moss", numeric: true),
+    data_table.column("spent", "Spent", numeric: true),
+    data_table.column("lost", "Lost", numeric: true),
+    data_table.column("fed", "Fed", numeric: true),
     data_table.column("spring", "Spring", numeric: true),
+    data_table.column("find", "Find"),
     data_table.column("then", "Then"),
   ]
   live entries =
@@ -47,10 +60,10 @@ pub view Ledger(current: Game) {
 
   <section class="panel">
     <h2>"Year by year"</h2>
-    <data_table.Table table={@entries} label="Year by year" cards={false}>
+    <data_table.Table table={@entries} label="Year by year">
       view cell(entry, field) {
-        if field == "moss" and entry.is_disaster {
-          <span class="lost">"{entry.moss} lost"</span>
+        if field == "lost" and entry.is_disaster {
+          <span class="lost">"{entry.lost} lost"</span>
         } else {
           "{@entries.cell_text(entry, field)}"
         }

@@ -85,11 +85,7 @@ view WinterLife(current: Game) {
       <g class="swoop"><StandingOwl/></g>
     </g>
   }
-  <Burrow
-    nests={nests_for(current.colony())}
-    tunnels={forage.packed.tunnels}
-    pups={forage.fed()}
-  />
+  <Burrow nests={nests_for(current.colony())} tunnels={forage.packed.tunnels} pups={forage.fed()}/>
 }
 
 view SummerLife(current: Game, draft: Plan?) {

@@ -2,25 +2,25 @@
 import ../bag { Token }
 
 pub table title_of(token: Token) -> Str {
-  :sprig   => "Moss sprig"
-  :cushion => "Moss cushion"
-  :tunnel  => "Tunnel"
-  :owl     => "Owl"
+  :sprig      => "Moss sprig"
+  :cushion    => "Moss cushion"
+  :tunnel     => "Tunnel"
+  :owl        => "Owl"
   :cloudberry => "Cloudberry"
-  :root => "Root"
-  :larder => "Larder"
-  :snowdrift => "Snowdrift"
+  :root       => "Root"
+  :larder     => "Larder"
+  :snowdrift  => "Snowdrift"
 }
 
 pub table effect_of(token: Token) -> Str {
-  :sprig   => "1 moss"
-  :cushion => "2 moss"
-  :tunnel  => "Cancels the next owl"
-  :owl     => "The third is a disaster"
+  :sprig      => "1 moss"
+  :cushion    => "2 moss"
+  :tunnel     => "Cancels the next owl"
+  :owl        => "The third is a disaster"
   :cloudberry => "1 moss, and 2 more for each owl out"
-  :root => "1 moss, and 1 more per tunnel drawn"
-  :larder => "1 moss, and stores all that you hold"
-  :snowdrift => "1 moss, and puts an owl back in the bag"
+  :root       => "1 moss, and 1 more per tunnel drawn"
+  :larder     => "1 moss, and stores all that you hold"
+  :snowdrift  => "1 moss, and puts an owl back in the bag"
 }
 
 // Its size is the CSS variable --token-size.
