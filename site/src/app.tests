@@ -9,31 +9,48 @@ import ./journal { Journal }
 
 with test_tabs
 
-const token_names: List<Text> = ["sprig", "cushion", "tunnel", "owl"]
+const token_names: List<Text> = [
+  "sprig", "cushion", "tunnel", "owl", "cloudberry", "root", "larder", "snowdrift",
+]
 
 type Scorekeeper {
+  is_buyer: Bool,
+  price: Int = 3,
   colony: Int = 18,
   sent: Int = 0,
-  packed: List<Int> = [10, 3, 1, 4],
+  packed: List<Int> = [10, 3, 1, 4, 0, 0, 0, 0],
   ledger: List<Text> = [],
   springs: List<Text> = [],
   owls: List<Text> = [],
 }
 
 // The scorekeeper's count of one winter. `left` is in the order of `token_names`.
-type Tally { autumn: Int, left: List<Int>, moss: Int = 0, out: Int = 0, unused: Int = 0 }
+type Tally {
+  autumn: Int,
+  packed: List<Int>,
+  left: List<Int>,
+  moss: Int = 0,
+  stored: Int = 0,
+  spent: Int = 0,
+  find: Text = "None",
+  out: Int = 0,
+  unused: Int = 0,
+}
+
+fn kind_in(label: Str) -> Int {
+  token_names.find_where(name => label.lower_ascii().contains(name)) else panic("unknown token")
+}
 
 fn Tally.nests(self) -> Int { (@autumn + 5) / 6 }
 
 fn Tally.spring(self) -> Int {
-  @nests() * if @out == 3 { 2 } else { 2 + @moss }
+  @nests() * if @out == 3 { 2 + @stored } else { 2 + @moss }
 }
 
 fn Tally.draw_and_count(edit self, tab: BrowserTab) {
   draw(tab, 1)
   label = tab.attribute(css(".tray li:last-child"), "aria-label") else panic("nothing was drawn")
-  kind =
-    token_names.find_where(name => label.lower_ascii().ends_with(name)) else panic("unknown token")
+  (kind, held) = (kind_in(label), @moss)
   expect (label == "Canceled owl") == (token_names[kind] == "owl" and @unused > 0)
   @left[kind] -= 1
   match token_names[kind] {
@@ -41,12 +58,38 @@ fn Tally.draw_and_count(edit self, tab: BrowserTab) {
     "cushion" => @moss += 2
     "tunnel" => @unused += 1
     "owl" if @unused > 0 => @unused -= 1
-    else => @out += 1
+    "owl" => @out += 1
+    "cloudberry" => @moss += 1 + 2 * @out
+    "root" => @moss += 1 + @packed[2] - @left[2]
+    "larder" => (@moss, @stored) = (held + 1, held + 1)
+    _ if @out > 0 => (@moss, @out, @left[3]) = (held + 1, @out - 1, @left[3] + 1)
+    else => @moss += 1
+  }
+
+  if kind > 3 {
+    expect label.ends_with(", {@moss - held} moss")
+      and shown(tab, ".tray li:last-child b") == "+{@moss - held}"
   }
 }
 
+fn Tally.buy(edit self, tab: BrowserTab, price: Int) {
+  @find = tab.texts(css(".offer strong"))[price / 2 % 2]
+  for _ in 0..price {
+    if @stored == @moss { @stored -= 1 }
+    @moss -= 1
+  }
+
+  expect shown(tab, ".offers p")
+    == "Buy one for {price} moss, and going home gives {@spring()} lemmings."
+  tab.click(css(".offer", showing: @find))
+  expect kind_in(shown(tab, ".bought strong")) == kind_in(@find)
+  (@find, @spent) = (shown(tab, ".bought strong"), price)
+}
+
 fn Tally.check_counts(self, tab: BrowserTab) {
-  expect bag_counts(tab) == @left.map(count => "{count}").join(" | ")
+  listed = [0, 1, 2, 3, 4, 5, 6, 7].filter(kind => kind < 4 or @packed[kind] > 0)
+  expect bag_counts(tab) == listed.map(kind => "{@left[kind]}").join(" | ")
+  expect shown(tab, ".stored") == if @packed[6] > 0 { "({@stored} stored)" } else { "" }
   var to_hold = 0
   while @nests() * (2 + to_hold) < @autumn { to_hold += 1 }
   change = if @spring() < @autumn { "−{@autumn - @spring()}" } else { "+{@spring() - @autumn}" }
@@ -69,14 +112,24 @@ fn Tally.check_warning(self, tab: BrowserTab) {
     expect detail.contains("You can survive {spare} more")
   } else {
     expect headline.starts_with("{@left[3]} in {@left.sum()} chance of disaster")
-    expect detail.contains("leaves you with {2 * @nests()} lemmings.") and button == "Risk a draw"
+    expect detail.contains("leaves you with {(2 + @stored) * @nests()} lemmings.")
+      and button == "Risk a draw"
   }
 }
 
-// Draws up to nine tokens, whatever the risk.
-fn Tally.gather(edit self, tab: BrowserTab) {
+// Draws so many tokens, whatever the risk. Given a price, it buys a find as soon as it can.
+fn Tally.gather(edit self, tab: BrowserTab, draws: Int, price: Int?) {
   @check_counts(tab)
-  for _ in 0..9 {
+  for _ in 0..draws {
+    if price is some(cost) {
+      can_buy = @spent == 0 and @moss >= cost
+      expect tab.count(css(".offers.open")) == Int(can_buy)
+      if can_buy {
+        @buy(tab, cost)
+        @check_counts(tab)
+      }
+    }
+
     @check_warning(tab)
     @draw_and_count(tab)
     @check_counts(tab)
@@ -88,23 +141,28 @@ fn Scorekeeper.play_winter(edit self, tab: BrowserTab, year: Int) {
   (autumn, owls) = (@colony, @packed[3])
   coming = if year < 10 { "{4 + autumn / 10} owls" } else { "The end" }
   expect shown(tab, ".forecast b") == "{owls} owls | {coming}"
-  var tally = Tally { autumn, left: @packed }
-  tally.gather(tab)
+  var tally = Tally { autumn, packed: @packed, left: @packed }
+  tally.gather(
+    tab,
+    if @is_buyer { 14 } else { 9 },
+    if @is_buyer and year < 10 { @price } else { none },
+  )
   end_winter(tab)
   @colony = tally.spring()
   @packed[3] = 4 + autumn / 10
-  (lost, fed) = if tally.out == 3 { ("{tally.moss} lost", "0") } else { ("0", "{tally.moss}") }
-  @ledger.extend([
-    "{year}",
-    "{autumn}",
-    "{owls}",
-    "{tally.moss}",
-    "0",
-    lost,
-    fed,
-    "{@colony}",
-    "None",
-  ])
+  (lost, fed) = if tally.out == 3 {
+    ("{tally.moss - tally.stored} lost", tally.stored)
+  } else {
+    ("0", tally.moss)
+  }
+
+  @ledger.extend(["{year}", "{autumn}", "{owls}", "{tally.moss + tally.spent}", "{tally.spent}"])
+  @ledger.extend([lost, "{fed}", "{@colony}", tally.find])
+  if tally.spent > 0 {
+    @packed[kind_in(tally.find)] += 1
+    @price += 2
+  }
+
   @springs.push("{@colony}")
   @owls.push("{owls}")
 }
@@ -134,9 +192,9 @@ fn Scorekeeper.play_summer(edit self, tab: BrowserTab, year: Int) {
 
 test "every figure in a whole game agrees with the scorekeeper's" {
   set_time_limit(120s)
-  tundra = each(2, 9, 404)
+  (tundra, is_buyer) = each((2, false), (9, false), (404, false), (2, true), (9, true), (404, true))
   tab = open_game(tundra: tundra)
-  var keeper = Scorekeeper {}
+  var keeper = Scorekeeper { is_buyer }
   for year in 1..=10 {
     keeper.play_winter(tab, year)
     if year < 10 { keeper.play_summer(tab, year) } else { keeper.ledger.push("The end") }
