@@ -6,7 +6,8 @@ pub table Rank | least_score: Int | title: Str {
   survivor     | 100              | "A stubborn few"
   settled      | 250              | "A name on the tundra"
   migration    | 500              | "The great migration"
-  legend       | 850              | "A true lemming year"
+  lemming_year | 850              | "A true lemming year"
+  legend       | 2000             | "A legend of the north"
 }
 
 pub fn rank_for(score: Int) -> Rank {

@@ -16,8 +16,10 @@ fn counted(year: Int, autumn: Int, owls: Int, spring: Int, plan: Plan) -> Census
   }
 }
 
-expect [2, 99, 100, 850].map(rank_for) == [:owl_food, :owl_food, :survivor, :legend]
-expect rank_above(100) == some(:settled) and rank_above(850) is none
+expect [2, 99, 100, 850].map(rank_for) == [:owl_food, :owl_food, :survivor, :lemming_year]
+expect rank_above(100) == some(:settled) and rank_above(850) == some(:legend)
+expect rank_for(1999).title == "A true lemming year"
+expect rank_for(2000).title == "A legend of the north" and rank_above(2000) is none
 
 test "the story ties the most owls to the colony of the year before" {
   var rows = [
