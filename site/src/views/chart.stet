@@ -14,11 +14,12 @@ fn down(count: Int, top: Int) -> F64 { 100.0 - 100.0 * F64(count) / F64(top) }
 
 fn percent(share: F64) -> Text { "{share.to_fixed(1)}%" }
 
-// The least round number that's no less than `highest`, and whose half is round too.
+// The least round number that's no less than `highest`, and whose half is round too. No step is
+// more than a quarter above the one before it.
 fn axis_top(highest: Int) -> Int {
   var unit = 1
   loop {
-    for step in [40, 60, 80, 100, 120, 160, 200, 240, 300] {
+    for step in [40, 50, 60, 70, 80, 100, 120, 140, 160, 200, 240, 300, 360] {
       if step * unit >= highest { return step * unit }
     }
 
@@ -26,7 +27,7 @@ fn axis_top(highest: Int) -> Int {
   }
 }
 
-expect [18, 40, 41, 301, 1250].map(axis_top) == [40, 40, 60, 400, 1600]
+expect [18, 40, 41, 301, 408, 1250].map(axis_top) == [40, 40, 50, 360, 500, 1400]
 
 pub view Chart(current: Game) {
   live rows = history(current)

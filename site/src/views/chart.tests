@@ -15,13 +15,13 @@ test "the chart draws each count at its height" {
   pick(tab, "breed")
   begin_winter(tab)
   expect attributes(tab, ".chart polygon", "points")
-    == "2.0,100.0 2.0,77.5 8.0,58.8 12.0,17.5 12.0,100.0"
+    == "2.0,100.0 2.0,74.3 8.0,52.9 12.0,5.7 12.0,100.0"
 
   end_winter(tab)
-  expect shown(tab, ".chart .level") == "0 | 40 | 80"
-  expect attributes(tab, ".chart .summer", "x1 y1 x2 y2") == "8.0% 58.8% 12.0% 17.5%"
-  expect attributes(tab, ".chart [data-year='2'] line", "x1 y1 x2 y2") == "12.0% 17.5% 18.0% 72.5%"
-  expect attributes(tab, ".chart [data-year='1'] circle", "cx cy") == "8.0% 58.8%"
+  expect shown(tab, ".chart .level") == "0 | 35 | 70"
+  expect attributes(tab, ".chart .summer", "x1 y1 x2 y2") == "8.0% 52.9% 12.0% 5.7%"
+  expect attributes(tab, ".chart [data-year='2'] line", "x1 y1 x2 y2") == "12.0% 5.7% 18.0% 68.6%"
+  expect attributes(tab, ".chart [data-year='1'] circle", "cx cy") == "8.0% 52.9%"
   expect shown(tab, ".chart .owls text") == "4 | 5 | 10" and shown(tab, ".coming text") == "10"
   expect attributes(tab, ".owls [data-year='1'] rect", "x y height") == "2.0% 60.0% 40.0%"
   expect tab.count(css(".years li:first-child .chose-breed")) == 1
@@ -39,4 +39,11 @@ test "the final chart labels an autumn only where it's a peak" {
   tab = open_game()
   idle_through_game(tab, "breed")
   expect shown(tab, ".chart .peak") == "12"
+}
+
+test "the axis exceeds a peak of 40 or more by a quarter at most" {
+  for peak in 40..=500_000 {
+    top = axis_top(peak)
+    expect peak <= top and 4 * top <= 5 * peak and top % 2 == 0
+  }
 }
