@@ -2,7 +2,10 @@ import widgets/dialog
 import widgets/shortcuts
 import ../bag { Token }
 import ../commands
+import ../finds { first_price, price_step }
+import ../forage { cloudberry_moss_per_owl }
 import ../owls { lemmings_per_owl, resident_owls }
+import ../verdict { Rank }
 import ../winter { nest_size }
 import ./tokens { TokenFace }
 
@@ -24,8 +27,37 @@ pub view Help(on.close) {
     </TokenRule>
     <TokenRule token={:owl}>
       <b>"The third owl is a disaster,"</b>
-      " and all the young are lost. Go home first to keep them."
+      " and all the moss that isn't stored is lost. Go home first to keep it."
     </TokenRule>
+    <h3>"Spend moss on finds"</h3>
+    <p>
+      "Winters 1 to 9 each offer two finds, and you may buy one while you forage. Your first costs "
+      "{first_price} moss, and each later one costs {price_step} more. "
+      <b>"Spent moss feeds no young,"</b>
+      " and unstored moss is spent first. The find joins next winter's bag for good, even after a "
+      "disaster. Each gives 1 moss when it's drawn, and does one thing more."
+    </p>
+    <TokenRule token={:cloudberry}>
+      <b>"A cloudberry"</b> " gives {cloudberry_moss_per_owl} more moss for each owl that's out."
+    </TokenRule>
+    <TokenRule token={:root}>
+      <b>"A root"</b> " gives 1 more for each tunnel drawn earlier that winter, used or not."
+    </TokenRule>
+    <TokenRule token={:larder}>
+      <b>"A larder"</b>
+      " stores all the moss that you hold, its own included. Stored moss feeds young even after a "
+      "disaster. Later moss isn't stored until another larder comes."
+    </TokenRule>
+    <TokenRule token={:snowdrift}>
+      <b>"A snowdrift"</b>
+      " puts one owl that's out back in the bag, where it can be drawn again. It never returns a "
+      "canceled owl."
+    </TokenRule>
+    <p>
+      "The keys 4 and 5 buy the first and second offer, which stops “Draw while it's safe”. The "
+      "summer's estimate counts your finds, and assumes that you buy no more. With good finds, you "
+      "may reach {Rank.legend.least_score.with_commas()} and become “{Rank.legend.title}”."
+    </p>
     <h3>"In summer, build your bag"</h3>
     <p>
       "The tokens go back, and you choose one plan. " <b>"Breed"</b>
