@@ -3,3 +3,7 @@ section.panel.result { align-content: center; text-align: center }
 .total b { color: var(--lemming); font: 700 4rem / 1.1 var(--font-heading) }
 .goal { color: var(--faint) }
 .buttons { display: grid; grid-auto-flow: column; grid-auto-columns: 1fr; gap: 0.6rem }
+
+@media (max-width: 374px) {
+  .buttons button.big { padding-inline: 0.5rem }
+}

@@ -1,5 +1,5 @@
 .masthead { display: flex; flex-wrap: wrap; align-items: center; gap: 0.4rem 2.5rem }
-hgroup { flex: 1; gap: 0 }
+hgroup { flex: 1; gap: 0; min-width: min-content }
 h1 { font-size: 1.9rem; line-height: 1.1; white-space: nowrap }
 hgroup p { margin: 0; color: var(--faint); font-size: 0.85rem }
 
@@ -18,4 +18,9 @@ dd { font-size: 1.15rem; font-weight: 700; line-height: 1.2 }
   h1 { font-size: 1.45rem }
   hgroup p { display: none }
   dd { font-size: 1rem }
+}
+
+@media (max-width: 374px) {
+  h1 { font-size: 1.2rem }
+  .buttons :global(button) { padding-inline: 0.45rem; font-size: 0.8rem }
 }
