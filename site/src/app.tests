@@ -2,6 +2,7 @@
 // with sums of its own that share no code with the rules, and checks what the page says.
 import json
 import test_tabs { BrowserTab, css, wait }
+import ./finds { pair_for }
 import ./helpers {
   bag_counts, begin_winter, draw, end_winter, idle_through_game, open_game, pick, shown,
 }
@@ -79,8 +80,7 @@ fn Tally.buy(edit self, tab: BrowserTab, price: Int) {
     @moss -= 1
   }
 
-  expect shown(tab, ".offers p")
-    == "Buy one for {price} moss, and going home gives {@spring()} lemmings."
+  expect shown(tab, ".offers p") == "Buy one for {price} moss. Going home then gives {@spring()}."
   tab.click(css(".offer", showing: @find))
   expect kind_in(shown(tab, ".bought strong")) == kind_in(@find)
   (@find, @spent) = (shown(tab, ".bought strong"), price)
@@ -255,4 +255,37 @@ test "every screen fits a small phone" {
 test "clicking about at random breaks nothing" {
   set_time_limit(120s)
   open_game().run_random_steps(200)
+}
+
+// The ninth winter of a boom, with finds in the bag, a long run of safe draws and 1,792 lemmings.
+fn late_boom() -> Journal {
+  var played = Journal { tundra: 95 }
+  for year in 1..=8 {
+    while played.replay().has_free_draw() { played.add(:draw) }
+    if year <= 4 { played.add(:buy(pair_for(played.tundra, year)[0])) }
+    played.moves.extend([:go_home, :leave_spring, :follow(if year <= 6 { :dig } else { :breed })])
+  }
+
+  played
+}
+
+test "on a phone the offers, the warning and the buttons show together, and stay where they are" {
+  set_time_limit(120s)
+  played = each(Journal { tundra: 2 }, late_boom())
+  tab = open_game()
+  tab.resize(375, 667)
+  tab.store(:local, "lemming-year", "\{\"journal\":{json.encode(played)}}")
+  tab.reload()
+  parts = [".offers", ".notice", ".moves"]
+  places = parts.map(part => tab.bounding_box(css(part)))
+  expect tab.bounding_box(css(".masthead")).y >= 0.0
+    and places.all(box => box.y + box.height <= 667.0)
+
+  tab.press("s")
+  wait(10s)
+  expect tab.count(css(".offers.open")) == 1
+  expect parts.map(part => tab.bounding_box(css(part))) == places
+  tab.press("4")
+  expect tab.count(css(".bought")) == 1
+  expect parts.map(part => tab.bounding_box(css(part))) == places
 }

@@ -36,8 +36,13 @@ dd small { font-size: 0.8rem; font-weight: 400; line-height: 1 }
 @keyframes jolt { 20%, 60% { translate: -6px } 40%, 80% { translate: 6px } }
 
 @media (max-width: 600px) {
-  dl { grid-template-columns: 1fr 1fr }
-  .notice { min-height: 6.25rem; padding-inline: 0.7rem; font-size: 0.85rem; line-height: 1.3 }
+  section.panel.turn { gap: 0.5rem; padding-block: 0.6rem }
+  section.panel.turn h2 { font-size: 1.4rem; line-height: 1.2 }
+  header p { font-size: 0.8rem }
+  dl { grid-template-columns: 1fr 1fr; row-gap: 0.15rem }
+  dd { font-size: 1.35rem; line-height: 1.7rem }
+  .perches { --token-size: 1.55rem; height: 1.7rem }
+  .notice { min-height: 5.75rem; padding-inline: 0.7rem; font-size: 0.85rem; line-height: 1.3 }
   .notice strong { font-size: 1rem }
   .notice button.big, .moves button.big { padding-inline: 0.6rem; font-size: 0.9rem; line-height: 1.15; white-space: normal }
 }

@@ -34,3 +34,8 @@ small { display: block; font-size: 0.75rem; font-weight: 400 }
   .offer { gap: 0.3rem; min-height: 3.1rem; padding: 0.1rem 0.25rem; font-size: 0.8rem }
   small { font-size: 0.7rem }
 }
+
+@media (max-width: 374px) {
+  .offers { --token-size: 1.4rem }
+  p, .offer { font-size: 0.7rem }
+}

@@ -10,12 +10,13 @@ pub view Offers(current: Game) {
   live forage = current.winter.forage
 
   <div class="offers" class.open={current.can_buy()} role="group" aria-label="Finds on offer">
+    // Each of these fits on one line of a phone, so that the buttons below never move.
     <p aria-live="polite">
       if @forage.bought is some(find) {
-        "For {@forage.spent} moss, a {find.name} joins next winter's bag."
+        "A {find.name} joins next winter's bag."
       } else if current.can_buy() {
-        <b>"Buy one for {current.price()} moss,"</b>
-        " and going home gives {current.colony_after_buying()} lemmings."
+        <b>"Buy one for {current.price()} moss."</b>
+        " Going home then gives {current.colony_after_buying()}."
       } else if current.season == :winter {
         "With {current.price()} moss, you can buy a find for later winters."
       } else {

@@ -24,13 +24,13 @@ test "a find costs young now, and is in next winter's bag" {
   expect moss(tab) == "2" and open_offers(tab) == 0
   draw(tab, 1)
   expect moss(tab) == "4" and open_offers(tab) == 2 and shown(tab, ".turn .colony") == "18 (+0)"
-  expect shown(tab, ".offers p") == "Buy one for 3 moss, and going home gives 9 lemmings."
+  expect shown(tab, ".offers p") == "Buy one for 3 moss. Going home then gives 9."
 
   tab.click(offer(number))
   for _ in 0..2 {
     expect moss(tab) == "1" and shown(tab, ".turn .colony") == "9 (−9)" and open_offers(tab) == 0
     expect tab.is_visible("14 tokens") and bag_counts(tab) == "8 | 2 | 1 | 3"
-    expect shown(tab, ".offers p") == "For 3 moss, a {name} joins next winter's bag."
+    expect shown(tab, ".offers p") == "A {name} joins next winter's bag."
     tab.reload()
   }
 

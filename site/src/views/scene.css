@@ -1,7 +1,11 @@
-.scene { display: block; width: 100%; min-height: 6.5rem; aspect-ratio: 800 / 260 }
+.scene { display: block; width: 100%; min-height: 8.5rem; aspect-ratio: 800 / 260 }
 
 /* In a short window the picture is cropped, to keep the buttons in sight. */
-.scene:not(.over) { max-height: max(100svh - 34rem, 6.5rem) }
+.scene:not(.over) { --room: calc(100svh - 36.5rem); min-height: clamp(5rem, var(--room), 8.5rem); max-height: max(var(--room), 5rem) }
+
+@media (min-width: 601px) and (max-height: 770px) {
+  .scene:not(.over) { --room: calc(100svh - 33.75rem) }
+}
 
 .winter { --zenith: #0a1233; --horizon: #2a4d86; --orb: #f0f0dc; --peaks: #2c4270; --caps: #9db4dc; --hills: #7e9ac9; --ground: #cfdff5 }
 .spring { --zenith: #4a63a8; --horizon: #ffc9a0; --orb: #ffe9b0; --peaks: #74729f; --caps: #ffe9e0; --hills: #c4b9d6; --ground: #f3ecf2 }

@@ -38,6 +38,6 @@ b :global(svg) { display: block; width: 1em; height: 1em; stroke-width: 3 }
 @keyframes shake { 30% { rotate: 9deg } 70% { rotate: -6deg } }
 
 @media (max-width: 600px) {
-  .tray { --token-size: 2.6rem; gap: 0.5rem; height: 4.25rem; padding-inline: 0.5rem; font-size: 0.8rem; line-height: 1.25 }
+  .tray { --token-size: 2.6rem; gap: 0.5rem; height: 3.75rem; padding-inline: 0.5rem; font-size: 0.8rem; line-height: 1.25 }
   b { padding-inline: 0.15em; font-size: 0.7rem }
 }
