@@ -12,6 +12,9 @@ pub table Find | token: Token {
 
 pub Find is Json
 
+// The token that joins the bag is the one that was bought.
+claim every find: Find { find.token.name == find.name }
+
 pub const first_price = 3
 pub const price_step = 2
 

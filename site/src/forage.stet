@@ -66,14 +66,17 @@ pub fn Forage.gathered(self) -> Int { @gains.sum() }
 pub fn Forage.moss(self) -> Int { @gathered() - @spent }
 
 pub fn Forage.lost(self) -> Int {
+  // Only a disaster loses moss, and it never loses what's stored.
+  claim 0 <= result <= @gains.sum() - @spent - @stored
+  claim if not @is_disaster() { result == 0 }
+
   if @is_disaster() { @moss() - @stored } else { 0 }
 }
 
 // The moss that feeds the young, if the foraging ends as it stands.
 pub fn Forage.fed(self) -> Int {
   // Every moss that's gathered is spent, lost in a disaster or fed to the young, and only one.
-  claim @spent + @lost() + result == @gains.sum() and @lost() >= 0 and result >= @stored
-  claim if not @is_disaster() { @lost() == 0 }
+  claim @spent + @lost() + result == @gains.sum() and result >= @stored
 
   if @is_disaster() { @stored } else { @moss() }
 }

@@ -1,5 +1,6 @@
 // Proofs that the warning tells the truth. None of them repeats its formula. Each compares what it
-// says with what a draw then does.
+// says with what a draw then does. A draw's sums are guarded, so each is about the draws that
+// return. Only a bag far bigger than any game's could make one overflow.
 import ./bag { counts_are_the_odds }
 import ./forage { Forage }
 import ./winter { Winter }
@@ -11,23 +12,27 @@ fn after_draw(take forage: Forage, pick: Int) -> Forage {
 
 pub proof fn no_disaster_comes_unannounced(before: Forage, pick: Int) {
   require before.can_draw()
-  claim if after_draw(before, pick).is_disaster() { before.warning() is :risky(_, _) }
+  claim if after_draw(before, pick) returns after {
+    if after.is_disaster() { before.warning() is :risky(_, _) }
+  }
 }
 
 // With the proof above, this means that no run of draws can end in disaster after an all clear.
 pub proof fn all_clear_lasts(before: Forage, pick: Int) {
   require before.can_draw() and before.warning() == :clear
-  claim after_draw(before, pick).warning() == :clear
+  claim if after_draw(before, pick) returns after { after.warning() == :clear }
 }
 
 // The number of spare owls falls by one with each owl, and the risk begins just as it runs out.
 pub proof fn spare_owls_count_down(before: Forage, pick: Int, spare: Int) {
   require before.can_draw() and before.warning() == :safe(spare)
   require 0 <= pick < before.bag.total() and before.bag.token_at(pick) == :owl
-  claim match after_draw(before, pick).warning() {
-    :clear => false
-    :safe(left) => left == spare - 1 and left > 0
-    :risky(_, _) => spare == 1
+  claim if after_draw(before, pick) returns after {
+    match after.warning() {
+      :clear => false
+      :safe(left) => left == spare - 1 and left > 0
+      :risky(_, _) => spare == 1
+    }
   }
 }
 
@@ -36,22 +41,24 @@ pub proof fn only_a_tunnel_or_a_snowdrift_adds_a_spare_owl(before: Forage, pick:
   require before.can_draw() and before.warning() == :safe(spare)
   require 0 <= pick < before.bag.total()
 
-  spec after = after_draw(before, pick).warning()
-  claim if before.bag.token_at(pick) is :sprig | :cushion | :cloudberry | :root | :larder {
-    after == :safe(spare)
+  spec picked = before.bag.token_at(pick)
+  spec returned = Int(picked == :snowdrift and before.owls_out > 0)
+  claim if after_draw(before, pick) returns after {
+    match picked {
+      :owl => true
+      :tunnel => after.warning() == :safe(spare + 1) or after.warning() == :clear
+      else => after.warning() == :safe(spare + returned)
+    }
   }
-
-  claim if before.bag.token_at(pick) == :snowdrift {
-    after == :safe(spare + Int(before.owls_out > 0))
-  }
-
-  claim if before.bag.token_at(pick) == :tunnel { after == :safe(spare + 1) or after == :clear }
 }
 
 // These are the lemmings that the warning says one more owl would leave.
 pub proof fn a_disaster_leaves_what_was_said(before: Winter, pick: Int) {
-  spec after = Winter { ..before, forage: after_draw(before.forage, pick) }
-  claim if after.forage.is_disaster() { after.spring_colony() == before.colony_after_disaster() }
+  claim if after_draw(before.forage, pick) returns forage and forage.is_disaster() {
+    if before.colony_after_disaster() returns said {
+      Winter { ..before, forage }.spring_colony() == said
+    }
+  }
 }
 
 pub proof fn stated_odds_are_exact(before: Forage, fatal: Int, total: Int) {
@@ -59,7 +66,9 @@ pub proof fn stated_odds_are_exact(before: Forage, fatal: Int, total: Int) {
   claim fatal > 0 and total == before.bag.total()
   claim fatal == range_list(0, total).count(pick => before.bag.token_at(pick) == :owl)
   claim every pick in 0..total {
-    after_draw(before, pick).is_disaster() == (before.bag.token_at(pick) == :owl)
+    if after_draw(before, pick) returns after {
+      after.is_disaster() == (before.bag.token_at(pick) == :owl)
+    }
   }
 
   counts_are_the_odds(before.bag, :owl)

@@ -46,11 +46,13 @@ pub fn Winter.colony_after_disaster(self) -> Colony { @survivors() + @safe_young
 pub fn Winter.spring_colony(self) -> Colony {
   claim result
     == @nests() * (2 + if @forage.is_disaster() { @forage.stored } else { @forage.moss() })
-  claim result == @nests() * (2 + @forage.fed())
 
   // A disaster is never better than going home, and only stored moss lets a colony grow in one.
-  claim result <= @nests() * (2 + @forage.moss())
+  claim result <= @nests() * (2 + @forage.gains.sum() - @forage.spent)
   claim if @forage.is_disaster() and @forage.stored == 0 { result <= @colony }
+
+  // The moss that's counted as fed is the moss that makes the young.
+  claim result == @nests() * (2 + @forage.fed())
 
   if @forage.is_disaster() { @colony_after_disaster() } else { @survivors() + @young() }
 }
