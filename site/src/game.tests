@@ -1,4 +1,5 @@
 import ./bag { Token }
+import ./outlook { safe_moss }
 
 fn Game.spend_winter(edit self, tokens: [Token]) {
   @draw_all(tokens)
@@ -99,4 +100,26 @@ test "the price rises with each purchase and not with the years, and winter 10 s
   }
 
   expect prices == [3, 5, 5, 7, 7, 9, 9, 11, 11, 13] and game.winter.forage.packed.roots == 5
+}
+
+test "the luckiest games with finds don't overflow, and each summer has an estimate" {
+  find = Find.all[each(0..4)]
+  plan = each(Plan.breed, :dig)
+  var game = Game()
+  while game.season != :over {
+    left = copy game.winter.forage.bag
+    game.draw_all([:owl, :owl])
+    for token in [Token.sprig, :cushion, :tunnel, :cloudberry, :root, :larder, :snowdrift] {
+      game.draw_all(List.filled(left.count(token), token))
+    }
+
+    if game.can_buy() { game.buy(find) }
+    game.spend_winter([])
+    if game.can_follow(plan) {
+      expect safe_moss(game.next_bag(plan)) > 0.0
+      game.follow(plan)
+    }
+  }
+
+  expect game.winter.forage.packed.finds() >= 6
 }

@@ -139,8 +139,13 @@ test "a new game keeps a best score that another tab has just made" {
   expect heading(tab) == "Winter 1" and shown(tab, ".best") == expected
 }
 
-// Each of these leaves a game under way, in winter, spring and summer.
-const openings: List<List<Move>> = [[:draw], [:draw, :go_home], [:draw, :go_home, :leave_spring]]
+// Each of these leaves a game under way: in winter, with a find to buy, in spring and in summer.
+const openings: List<List<Move>> = [
+  [:draw],
+  [:draw, :draw, :draw, :draw],
+  [:draw, :go_home],
+  [:draw, :go_home, :leave_spring],
+]
 
 // Opens the game that these moves lead to. In summer it picks the plan with the most controls.
 fn resume(tab: BrowserTab, moves: List<Move>) {

@@ -54,6 +54,7 @@ pub view Help(on.close) {
       "canceled owl."
     </TokenRule>
     <p>
+      "A drawn find is marked with the moss that it gave, and an owl that went back with an arrow. "
       "The keys 4 and 5 buy the first and second offer, which stops “Draw while it's safe”. The "
       "summer's estimate counts your finds, and assumes that you buy no more. With good finds, you "
       "may reach {Rank.legend.least_score.with_commas()} and become “{Rank.legend.title}”."

@@ -1,4 +1,4 @@
-import test_tabs { css, open_tab }
+import test_tabs { css, open_tab, wait }
 import ../helpers {
   bag_counts, begin_winter, end_winter, heading, open_game, open_summer, pick, shown,
 }
@@ -81,4 +81,18 @@ test "the prospects follow the plan" {
   end_winter(tab)
   pick(tab, "breed")
   expect shown(tab, ".prospects.lean b") == "44 lemmings become about 38."
+}
+
+test "the prospects count a cloudberry or a larder that was just bought" {
+  (key, outlook) = each(
+    ("4", "7.9 moss: 24 lemmings become about 40."),
+    ("5", "7.5 moss: 24 lemmings become about 38."),
+  )
+  tab = open_game(tundra: 40)
+  tab.press("s")
+  wait(5s)
+  tab.press(key)
+  end_winter(tab)
+  pick(tab, "dig")
+  expect shown(tab, ".prospects").ends_with(outlook)
 }

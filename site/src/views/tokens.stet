@@ -19,7 +19,7 @@ pub table effect_of(token: Token) -> Str {
   :owl        => "The third is a disaster"
   :cloudberry => "1 moss, and 2 more for each owl out"
   :root       => "1 moss, and 1 more per tunnel drawn"
-  :larder     => "1 moss, and stores all that you hold"
+  :larder     => "1 moss, and stores all, safe from disaster"
   :snowdrift  => "1 moss, and puts an owl back in the bag"
 }
 
