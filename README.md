@@ -94,18 +94,29 @@ These are about the code of the rules, for calls that return. No proof covers wh
 or says, or what a click or a key does.
 
 - **The bag is exact.** Each token that began the winter is either counted in the bag or has been
-  drawn. Of the possible picks, each kind comes out for just as many as its count, and a draw in a
-  game takes the token of its pick. That the picks are even is only tested.
+  drawn, and an owl that went back is counted in the bag again. Of the possible picks, each kind
+  comes out for just as many as its count, and a draw in a game takes the token of its pick. That
+  the picks are even is only tested.
 - **The owls follow the rule above** in every winter. Next winter's owls are settled as this one
   begins, and no move changes them. The forecast panel does its own sum, which is only tested.
 - **The warning is true.** No disaster comes without a warning of risk. "2 in 11" means that just 2
   of the 11 possible picks are a disaster. The owls that you're told you can survive run out just
-  as the risk begins, and only a tunnel adds to them. "All clear" lasts for the rest of the winter.
-  Putting those figures into words, and the percentage, are only tested.
-- It's a disaster exactly when three more owls than tunnels have been drawn, and that ends the
-  winter. A colony has the fewest nests that hold it. The spring colony is 2 for each nest, and 1
-  more in each for every moss if there was no disaster. A disaster never makes a colony grow, and
-  going home keeps all that was drawn.
+  as the risk begins, and only a tunnel or an owl that goes back adds to them. "All clear" lasts for
+  the rest of the winter. A disaster leaves the colony that the warning gave. All this holds with
+  any finds. Putting those figures into words, and the percentage, are only tested.
+- It's a disaster exactly when three more owls than tunnels have been drawn, not counting those that
+  went back, and that ends the winter. A colony has the fewest nests that hold it. The spring colony
+  is 2 for each nest, and 1 more in each for every moss that's held, or after a disaster for every
+  moss that's stored. A disaster is never better than going home, and with nothing stored it never
+  makes a colony grow.
+- Each token gives the moss that the rules say. A larder stores all that's held, and a snowdrift
+  returns one owl just when one is out. Which owl the tray marks is only tested.
+- **Every moss gathered is spent, lost or fed,** and only one of those. Only a disaster loses any,
+  and never what's stored. Nobody spends moss that they don't hold.
+- A find can be bought just when the rules say, and only if it's in that tundra's pair for the year.
+  It costs its price, takes unstored moss first, and leaves the colony that was previewed. It
+  changes neither the bag, the warning nor the next pick, and it's in every later winter's bag.
+  Choosing the pairs is only tested.
 - The first colony and bag, what each plan does to them, and the score are as the rules say. No
   summer plan lowers the score.
 - A move is accepted just when the rules allow it. Replaying a whole save, move after move, is only
@@ -120,19 +131,27 @@ or says, or what a click or a key does.
 ## What's only tested
 
 - That the page shows those numbers, in the bag, the gauges, the warning, the forecast, the chart,
-  the table and the score. Three whole games are checked against a scorekeeper that has its own sums.
+  the table and the score. Six whole games, three of them with finds, are checked against a
+  scorekeeper that has its own sums.
+- That a pair is two different finds, and that the six pairs are about equally common in each year,
+  over 6,000 tundras. One tundra's offers are recorded, since saved purchases rely on them.
+- That a game with no purchase is as it was before there were finds, by the scores of 1,000 games.
 - The warning's words, against what the owls then do, for up to 15 owls and 10 tunnels, and for
   colonies of up to 301.
 - That the picks are even at each draw of a ten-winter game, and that no two of those draws share
   their luck, over 1,000 tundras. No two tundras have the same picks, and one tundra's draws are
   recorded, so that a change which would alter saved games is noticed.
-- The rules above against moving blind: double clicks, taps and keys on Draw, held keys, a click, a
-  tap or a key that would leave a spring early, and both waits after a replay, a reload, a dialog or
-  a hidden tab. Double clicks are also tried on "Go home" and "Begin winter". The controls of each
-  season are tried with a key that's struck twice, and in a tab that's behind.
+- The rules above against moving blind: double clicks, taps and keys on Draw and on an offer, held
+  keys, a click, a tap or a key that would leave a spring early, and both waits after a replay, a
+  reload, a dialog or a hidden tab. So are a purchase's effects on a run and on the wait. Double
+  clicks are also tried on "Go home" and "Begin winter". The controls of each season are tried with
+  a key that's struck twice, and in a tab that's behind.
 - That no control of the tenth spring or the result loses a score from the best, and when the result
   says "Your best yet".
-- The summer's estimate of next winter's moss.
+- The summer's estimate of next winter's moss, against every order of small bags with finds.
+- That the offers, the warning and the three buttons show together on a phone of 375 by 667, and
+  that the title and the final table fit at 320 wide.
+- That the chart's axis exceeds a peak of 40 to 500,000 by a quarter at most.
 - The rules above for a damaged save, at loading and while the page is open, and where the message
   lies on three sizes of phone.
 - Saving, reloading, two tabs, full storage, the keys, an interrupted run of draws, fitting a phone,
@@ -146,11 +165,13 @@ lost.
 
 ## The code
 
-In site/src, the rules are in `bag`, `forage`, `winter`, `summer`, `owls` and `game`, and the
-warning's proofs are in `warning_proofs`. `journal` rebuilds a game from its seed and its moves, so
-a change to a rule also changes any game that's saved. `session` has the state, and views/ draws it.
+In site/src, the rules are in `bag`, `forage`, `finds`, `winter`, `summer`, `owls` and `game`, and
+the warning's proofs are in `warning_proofs`. `journal` rebuilds a game from its seed and its moves,
+so a change to a rule also changes any game that's saved. A version from before the finds can't read
+a save that has a purchase. `session` has the state, and views/ draws it.
 
-The page uses Stet's look, icons, dialogs, toasts, shortcuts and data table. The chart is drawn by
-hand, since there's no part for one. Tooltips are left out so that every rule can be read on a touch
-screen, and tabs because the summer's plans are a choice, which radio buttons suit. The message
-about a damaged save is the look's alert and not a toast, which would cover a phone's buttons.
+The page uses Stet's look, icons, dialogs, toasts, shortcuts and data table, whose rows are cards on
+a phone. The chart is drawn by hand, since there's no part for one. Tooltips are left out so that
+every rule can be read on a touch screen, and tabs because the summer's plans are a choice, which
+radio buttons suit. The message about a damaged save is the look's alert and not a toast, which
+would cover a phone's buttons.
