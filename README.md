@@ -51,11 +51,16 @@ Finds are bought with moss:
 - While foraging, a player who holds enough moss may buy one of the two, once a winter. Unstored
   moss is spent first. **Every moss gathered is spent, lost in a disaster or fed to the young,** and
   only one of those.
+- A player who bought nothing that winter may still buy in its spring, at the same price, until they
+  go on to summer. **Nobody gets more than one find a year,** and **buying late gives the same game
+  as buying just before going home:** each moss spent is one young fewer in every nest.
+- After a disaster only stored moss can pay, since the rest is already lost.
 - The find joins next winter's bag for good, even after a disaster. This winter's bag and its coming
   draws don't change, so the bag's list first has the find in summer. From then on it lists that
   kind even when all of them have been drawn.
 - The summer's estimate includes the finds' effects, and assumes no purchase.
-- A game with no purchase has the same draws and score as it had before there were finds.
+- A game with no purchase has the same draws and score as it had before there were finds, and one
+  with none in spring is as it was before the offers stayed open.
 
 The page also keeps a player from moving blind:
 
@@ -66,8 +71,9 @@ The page also keeps a player from moving blind:
   spring is ignored, and its button is dimmed but keeps the focus.
 - An ignored press isn't carried out later, and doesn't make the wait longer. Safe draws, buying,
   going home and the summer's controls never wait.
-- A purchase stops "Draw while it's safe", and starts a warning's half second over. One that's
-  refused does neither. A double click or tap on an offer buys it and does nothing else.
+- A purchase stops "Draw while it's safe", and starts the half second over, for a warning or for the
+  news. One that's refused does neither. A double click or tap on an offer buys it and does nothing
+  else.
 - A held key counts once, and "Draw while it's safe" stops before the first risk.
 - "New game" asks before it gives up a game under way, and a key that's struck twice can't answer.
 - A move is dropped if another tab has changed the game and this one hasn't yet shown that. So is a
