@@ -145,3 +145,29 @@ test "a purchase leaves the winter's coming draws alone" (tundra: Tundra) {
 
   expect buyer.replay().winter.forage.drawn == plain.replay().winter.forage.drawn
 }
+
+// Buys a find as soon as it can in two years of three, and takes a risk in each odd year.
+fn buyers_score(tundra: Tundra) -> Int {
+  var game = Game()
+  for year in 1..=10 {
+    purchase = Move.buy(pair_for(tundra, year)[year % 2])
+    while game.has_free_draw() {
+      make(:draw, edit game, tundra)
+      if year % 3 > 0 and is_allowed(purchase, game, tundra) { make(purchase, edit game, tundra) }
+    }
+
+    if year % 2 == 1 and game.can_draw() { make(:draw, edit game, tundra) }
+    plans: List<Plan> = [:send(game.winter.spring_colony() / 2 - 1), :dig, :breed]
+    for move in [Move.go_home, :leave_spring, :follow(plans[year % 3]), :follow(:dig)] {
+      if is_allowed(move, game, tundra) { make(move, edit game, tundra) }
+    }
+  }
+
+  game.score()
+}
+
+// These were recorded from the last version in which nothing could be bought in spring.
+test "a game whose purchases are all in winter goes on giving the score that it always has" {
+  scores = List.filled_by(1000, i => buyers_score(i + 1))
+  expect scores[..8] == [241, 270, 170, 169, 105, 221, 281, 117] and scores.sum() == 183_853
+}
