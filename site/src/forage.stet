@@ -132,13 +132,14 @@ pub fn Forage.draw(edit self, pick: Int) {
 }
 
 pub fn Forage.buy(edit self, find: Find, price: Size) {
-  proved require @bought is none and price <= @moss()
+  proved require @bought is none and price <= @fed()
   claim identical(self, Forage { ..old self, bought: find, spent: price, stored: @stored })
 
-  // Stored moss is only spent when there's no other.
-  claim @stored == old @stored - max(price - (old @moss() - old @stored), 0)
+  // Stored moss is only spent when there's no other, and a disaster leaves no other.
+  spec unstored = if old @is_disaster() { 0 } else { old @moss() - old @stored }
+  claim @stored == old @stored - max(price - unstored, 0)
 
-  @stored = min(@stored, @moss() - price)
+  @stored = min(@stored, @fed() - price)
   @bought = find
   @spent = price
 }

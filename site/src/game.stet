@@ -11,7 +11,7 @@ pub const first_colony = 18
 
 const first_bag = Bag { sprigs: 10, cushions: 3, tunnels: 1, owls: resident_owls }
 
-// In spring nothing is decided. It's the pause in which the player sees how the winter went.
+// Spring is the pause in which the player sees how the winter went, and can still buy its find.
 pub type Season = winter | spring | summer | over
 
 pub data Year { winter: Winter, plan: Plan }
@@ -136,7 +136,7 @@ pub fn Game.draw(edit self, pick: Int) {
 // A find from the last winter would come too late.
 pub fn Game.has_offers(self) -> Bool { @year() < years_in_game }
 
-// What a find costs this winter.
+// What a find costs this year.
 pub fn Game.price(self) -> Size {
   first_price + price_step * @past.count(year => year.winter.forage.bought is not none)
 }
@@ -144,17 +144,19 @@ pub fn Game.price(self) -> Size {
 pub fn Game.can_buy(self) -> Bool {
   spec now = @winter.forage
   spec earlier_finds = @past.count(year => year.winter.forage.bought is not none)
+  spec held = if now.is_disaster() { now.stored } else { now.moss() }
   claim result
-    == (@season == :winter
+    == ((@season == :winter or @season == :spring)
       and @past.size < 9
       and now.bought is none
-      and now.moss() >= 3 + 2 * earlier_finds)
+      and held >= 3 + 2 * earlier_finds)
 
   forage = @winter.forage
-  @season == :winter and @has_offers() and forage.bought is none and forage.moss() >= @price()
+  is_on_offer = @season is :winter | :spring and @has_offers()
+  is_on_offer and forage.bought is none and forage.fed() >= @price()
 }
 
-// The colony in spring, if the player buys a find now and then goes home.
+// The colony in spring, if the player buys a find now and draws no more.
 pub fn Game.colony_after_buying(self) -> Int {
   @winter.spring_colony() - @winter.nests() * @price()
 }
@@ -165,15 +167,20 @@ pub fn Game.buy(edit self, find: Find) {
   spec cost = 3 + 2 * (old @past).count(year => year.winter.forage.bought is not none)
   claim @winter.forage.bought == find and @winter.forage.spent == cost
   claim @winter.forage.moss() == before.moss() - cost
-  claim @winter.forage.stored == min(before.stored, before.moss() - cost)
+  claim @winter.forage.stored
+    == if before.is_disaster() {
+      before.stored - cost
+    } else {
+      min(before.stored, before.moss() - cost)
+    }
 
   // The colony is the one that the offer previewed.
   claim @winter.spring_colony() == old @colony_after_buying()
 
-  // The foraging goes on, with the same bag and the same risk.
+  // The season goes on, with the same bag and the same risk.
   claim @winter.forage.packed == before.packed and @winter.forage.bag == before.bag
   claim @winter.forage.drawn == before.drawn and @winter.forage.warning() == before.warning()
-  claim @season == :winter
+  claim @season == old @season
   claim @winter.colony == old @winter.colony and @past == old @past
   claim @next_owls() == old @next_owls()
 

@@ -57,13 +57,19 @@ fn Game.draw_all(edit self, tokens: [Token]) {
   for token in tokens { @draw(@winter.forage.bag.first_pick(token)) }
 }
 
-// A second winter with 18 lemmings, two owls out, and 7 moss of which 5 is stored.
-fn with_a_larder() -> Game {
+// The start of a second winter, with 18 lemmings.
+fn owning_a_larder() -> Game {
   var game = Game()
   game.draw_all([:cushion, :cushion, :cushion, :sprig])
   game.buy(:larder)
   game.spend_winter([])
   game.follow(:dig)
+  game
+}
+
+// That winter with two owls out, and 7 moss of which 5 is stored.
+fn with_a_larder() -> Game {
+  var game = owning_a_larder()
   game.draw_all([:cushion, :cushion, :larder, :cushion, :owl, :owl])
   game
 }
@@ -72,7 +78,32 @@ test "stored moss lets a colony grow in a disaster, and the rest is lost" {
   var game = with_a_larder()
   game.draw_all([:owl])
   expect (game.winter.colony, game.colony(), game.winter.forage.lost()) == (18, 21, 2)
+}
+
+test "after a disaster only stored moss can pay, and what was lost stays lost" {
+  var game = with_a_larder()
+  game.draw_all([:owl])
+  expect game.can_buy() and game.colony_after_buying() == 6
+  game.buy(:root)
+  forage = game.winter.forage
+  expect (forage.spent, forage.lost(), forage.fed(), forage.stored) == (5, 2, 0, 0)
+  expect game.season == :spring and game.colony() == 6 and not game.can_buy()
+}
+
+test "lost moss doesn't make up the price" {
+  var game = owning_a_larder()
+  game.draw_all([:cushion, :sprig, :larder, :cushion, :cushion, :owl, :owl, :owl])
+  expect (game.winter.forage.moss(), game.winter.forage.stored, game.price()) == (8, 4, 5)
   expect not game.can_buy()
+}
+
+test "unstored moss is spent first in spring too" {
+  var game = owning_a_larder()
+  game.draw_all(List.filled(3, Token.cushion) + List.filled(8, Token.sprig) + [:larder, :sprig])
+  game.go_home()
+  expect (game.winter.forage.moss(), game.winter.forage.stored, game.colony()) == (16, 15, 54)
+  game.buy(:root)
+  expect (game.winter.forage.moss(), game.winter.forage.stored, game.colony()) == (11, 11, 39)
 }
 
 test "unstored moss is spent first, and the find is kept however the winter ends" {

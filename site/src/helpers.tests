@@ -36,6 +36,14 @@ pub fn tokens_drawn(tab: BrowserTab) -> Int { tab.count(css(".tray li")) }
 
 pub fn heading(tab: BrowserTab) -> Text { shown(tab, ".turn h2") }
 
+// Opens the first spring after so many draws, and lets no time pass once the news is there.
+pub fn open_spring(draws: Int) -> BrowserTab {
+  tab = open_game()
+  draw(tab, draws)
+  tab.click("Go home")
+  tab
+}
+
 // Opens the first summer, with 33 lemmings.
 pub fn open_summer() -> BrowserTab {
   tab = open_game()
@@ -72,6 +80,8 @@ pub fn idle_through_game(tab: BrowserTab, first_plan: Str) {
 
 // The button of the first offer or the second, which are numbered 1 and 2.
 pub fn offer(number: Int) -> Text { css(".offer:nth-of-type({number})") }
+
+pub fn notice(tab: BrowserTab) -> Text { shown(tab, ".notice strong, .notice p") }
 
 pub fn moss(tab: BrowserTab) -> Text { shown(tab, "dd.moss").cut(' ').0 }
 

@@ -49,7 +49,8 @@ fn is_allowed(move: Move, game: Game, tundra: Tundra) -> Bool {
   // No move that the rules allow is refused.
   claim result == match (game.season, move) {
     (:winter, :draw) => game.winter.forage.bag.total() > 0
-    (:winter, :buy(find)) => game.can_buy() and pair_for(tundra, game.year()).has(find)
+    (:winter, :buy(find)) | (:spring, :buy(find)) =>
+      game.can_buy() and pair_for(tundra, game.year()).has(find)
     (:summer, :follow(:send(leavers))) => 1 <= leavers <= game.colony() - 2
     (:winter, :go_home) | (:spring, :leave_spring) | (:summer, :follow(_)) => true
     else => false

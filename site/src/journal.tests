@@ -171,3 +171,26 @@ test "a game whose purchases are all in winter goes on giving the score that it 
   scores = List.filled_by(1000, i => buyers_score(i + 1))
   expect scores[..8] == [241, 270, 170, 169, 105, 221, 281, 117] and scores.sum() == 183_853
 }
+
+test "buying in spring gives the same game as buying just before going home" (
+  tundra: Tundra,
+  years: List<(u8, Find, Plan)>,
+) {
+  var early = Journal { tundra }, late = Journal { tundra }
+  for (draws, find, plan) in years {
+    // A disaster leaves no going home to compare with.
+    for _ in 0..draws {
+      if not early.replay().has_free_draw() { break }
+      early.add(:draw)
+      late.add(:draw)
+    }
+
+    early.moves.extend([:buy(find), :go_home])
+    late.moves.extend([:go_home, :buy(find)])
+    expect late.replay() == early.replay()
+    for move in [Move.leave_spring, :follow(plan), :follow(:dig)] {
+      early.add(move)
+      late.add(move)
+    }
+  }
+}

@@ -1,11 +1,9 @@
 import test_tabs { BrowserTab, css, open_tab, wait }
 import ../helpers {
-  bag_counts, begin_winter, draw, end_winter, heading, open_game, pick, shown, tray_labels,
+  bag_counts, begin_winter, draw, end_winter, heading, notice, open_game, pick, shown, tray_labels,
 }
 
 with test_tabs
-
-fn notice(tab: BrowserTab) -> Text { shown(tab, ".notice strong, .notice p") }
 
 test "the bag, the gauges and the warning follow each draw" {
   tab = open_game()
@@ -188,4 +186,27 @@ test "the gauge shows the stored moss, and a disaster's news says that it was sa
   draw(tab, 1)
   expect shown(tab, ".notice p")
     == "1 stored moss saves 3 young, and the colony falls from 18 to 9."
+}
+
+test "a purchase in spring takes unstored moss first, and the gauges follow" {
+  tab = open_second_winter(342, "larder", 12)
+  draw(tab, 16)
+  tab.click("Go home")
+  gauges = ".stored, .turn .moss, .turn .colony"
+  expect shown(tab, gauges) == "(15 stored) | 16 (4 to break even) | 54 (+36)"
+  expect shown(tab, ".offers p") == "Buy one for 5 moss. The colony would then be 39."
+  tab.press("4")
+  expect shown(tab, gauges) == "(11 stored) | 11 (4 to break even) | 39 (+21)"
+}
+
+test "stored moss can buy a find after a disaster, and the news follows" {
+  tab = open_second_winter(3003, "larder", 12)
+  draw(tab, 12)
+  gauges = ".stored, .turn .moss, .turn .colony"
+  expect shown(tab, gauges) == "(7 stored) | 10 (4 to break even) | 27 (+9)"
+  expect shown(tab, ".offers p") == "Buy one for 5 moss. The colony would then be 12."
+  tab.press("5")
+  expect shown(tab, gauges) == "(2 stored) | 5 (4 to break even) | 12 (−6)"
+  expect shown(tab, ".notice p")
+    == "2 stored moss saves 6 young, and the colony falls from 18 to 12."
 }

@@ -1,5 +1,5 @@
-// The winter's two finds. They stay after a purchase and through the spring, so that nothing else
-// comes under the pointer.
+// The year's two finds, which are on offer in winter and spring. They stay after a purchase, so
+// that nothing else comes under the pointer.
 import icons { Icon }
 import ../finds { Find }
 import ../game { Game }
@@ -16,9 +16,16 @@ pub view Offers(current: Game) {
         "A {find.name} joins next winter's bag."
       } else if current.can_buy() {
         <b>"Buy one for {current.price()} moss."</b>
-        " Going home then gives {current.colony_after_buying()}."
+        if current.season == :winter {
+          " Going home then gives {current.colony_after_buying()}."
+        } else {
+          " The colony would then be {current.colony_after_buying()}."
+        }
       } else if current.season == :winter {
         "With {current.price()} moss, you can buy a find for later winters."
+      } else if @forage.moss() >= current.price() {
+        // The gauge shows enough moss, but a disaster has taken it.
+        "Lost moss can't buy a find."
       } else {
         "You bought no find this winter."
       }

@@ -1,7 +1,7 @@
 import test_tabs { BrowserTab, css, open_tab, wait }
 import ../helpers {
-  bag_counts, begin_winter, draw, end_winter, heading, moss, offer, open_game, open_save, pick,
-  shown, tokens_drawn, tray_labels,
+  bag_counts, begin_winter, draw, end_winter, heading, moss, notice, offer, open_game, open_save,
+  open_spring, pick, shown, tokens_drawn, tray_labels,
 }
 
 with test_tabs
@@ -89,15 +89,18 @@ test "a purchase stops a run of safe draws, and one that's refused doesn't" {
   expect tokens_drawn(tab) == 4 and moss(tab) == "1"
 }
 
-test "nothing can be bought in spring or summer, or behind a dialog" {
+test "nothing can be bought in summer, or behind a dialog" {
   tab = open_game()
   draw(tab, 11)
-  tab.click("How to play")
-  for key in ["4", "escape", "h", "4", "5"] { tab.press(key) }
-  expect moss(tab) == "9"
-    and open_offers(tab) == 0
-    and tab.is_visible("You bought no find this winter.")
+  for _ in 0..2 {
+    tab.click("How to play")
+    for key in ["4", "escape", "h"] { tab.press(key) }
+  }
+
+  expect heading(tab) == "Spring 1" and moss(tab) == "9"
   end_winter(tab)
+  for key in ["4", "5"] { tab.press(key) }
+  expect heading(tab) == "Summer 1" and shown(tab, ".masthead dd") == "1 of 10 | 33 | 0 | 33"
   for key in ["2", "4", "5", "n"] { tab.press(key) }
   expect heading(tab) == "Winter 2" and bag_counts(tab) == "10 | 3 | 2 | 5"
 }
@@ -105,6 +108,7 @@ test "nothing can be bought in spring or summer, or behind a dialog" {
 test "two tabs buy one find between them" {
   first = open_game()
   draw(first, 11)
+  if each(false, true) { first.click("Go home") }
   second = open_tab("/")
   first.press("4")
   second.press("5")
@@ -121,7 +125,7 @@ test "a game that was saved before there were finds can buy one" {
   expect moss(tab) == "1" and shown(tab, ".best") == "700"
 }
 
-test "a tundra makes the same nine offers whatever is chosen, and none in winter 10" {
+test "a tundra makes the same nine offers whatever is chosen, and none in year 10" {
   set_time_limit(120s)
   (keys, plan) = each(("h", "breed"), ("5", "dig"))
   tab = open_game()
@@ -142,4 +146,90 @@ test "a tundra makes the same nine offers whatever is chosen, and none in winter
   before = moss(tab)
   for key in ["4", "5"] { tab.press(key) }
   expect heading(tab) == "Winter 10" and tab.count(css(".offers")) == 0 and moss(tab) == before
+  for key in ["h", "4", "5"] { tab.press(key) }
+  expect heading(tab) == "Spring 10" and tab.count(css(".offers")) == 0 and moss(tab) == before
+}
+
+test "a find can still be bought in spring, and all that shows the colony follows" {
+  tab = open_spring(11)
+  expect open_offers(tab) == 2 and tab.count(css(".offers.open")) == 1
+  expect shown(tab, ".offers p") == "Buy one for 3 moss. The colony would then be 24."
+  expect shown(tab, ".masthead dd") == "1 of 10 | 33 | 0 | 33"
+  expect tab.count(css(".nest")) == 6 and tab.count(css(".nest ellipse")) == 6 * 9
+
+  wait(1s)
+  tab.double_click("Buy a root 1 moss, and 1 more per tunnel drawn")
+  tab.press("5")
+  for _ in 0..2 {
+    expect heading(tab) == "Spring 1" and shown(tab, ".masthead dd") == "1 of 10 | 24 | 0 | 24"
+    expect shown(tab, ".turn dd") == "2 of 3 | 0 | 6 (4 to break even) | 24 (+6)"
+    expect notice(tab) == "The colony grows from 18 to 24 | 6 adults and 18 young see the spring."
+    expect open_offers(tab) == 0 and shown(tab, ".offers p") == "A root joins next winter's bag."
+    expect tab.count(css(".nest")) == 4 and tab.count(css(".nest ellipse")) == 4 * 6
+    expect tab.name_of(css(".chart .lemmings")) == "Lemmings in each winter: 18 to 24"
+    tab.reload()
+  }
+
+  end_winter(tab)
+  pick(tab, "dig")
+  begin_winter(tab)
+  expect shown(tab, ".turn header p").starts_with("24 lemmings") and tab.is_visible("21 tokens")
+  expect bag_counts(tab) == "10 | 3 | 2 | 5 | 1" and shown(tab, ".bag .root b") == "1"
+  expect shown(tab, ".offers p") == "With 5 moss, you can buy a find for later winters."
+  draw(tab, 4)
+  expect tray_labels(tab) == ["Moss sprig", "Owl", "Tunnel", "Moss cushion"]
+}
+
+test "buying doesn't wait for the news, and starts its half second over" {
+  tab = open_spring(4)
+  wait(300ms)
+  tab.press("5")
+  expect shown(tab, ".bought strong") == "Snowdrift"
+  expect shown(tab, ".notice strong") == "The colony falls from 18 to 9"
+  wait(450ms)
+  tab.click("On to summer")
+  expect heading(tab) == "Spring 1" and tab.is_disabled("On to summer")
+  wait(50ms)
+  tab.click("On to summer")
+  expect heading(tab) == "Summer 1"
+}
+
+test "a purchase that's refused in spring doesn't make the news's wait longer" {
+  tab = open_spring(3)
+  wait(300ms)
+  tab.press("4")
+  expect open_offers(tab) == 0 and tab.is_visible("You bought no find this winter.")
+  expect moss(tab) == "2" and shown(tab, ".turn .colony") == "12 (−6)"
+  wait(200ms)
+  tab.click("On to summer")
+  expect heading(tab) == "Summer 1"
+}
+
+test "a player who bought in winter can't buy again in spring" {
+  tab = open_game()
+  draw(tab, 4)
+  tab.press("4")
+  draw(tab, 7)
+  for key in ["h", "4", "5"] { tab.press(key) }
+  expect heading(tab) == "Spring 1" and open_offers(tab) == 0
+  expect moss(tab) == "6" and shown(tab, ".turn .colony") == "24 (+6)"
+  expect shown(tab, ".bought strong") == "Root"
+}
+
+test "moss that was lost in a disaster buys nothing" {
+  tab = open_game()
+  draw(tab, 12)
+  for key in ["4", "5"] { tab.press(key) }
+  expect open_offers(tab) == 0 and shown(tab, ".offers p") == "Lost moss can't buy a find."
+  expect moss(tab) == "9" and shown(tab, ".turn .colony") == "6 (−12)"
+}
+
+test "a spring that was saved before the offers stayed open can buy a find" {
+  tab = open_save(
+    `{"journal":{"tundra":2,"moves":["draw","draw","draw","draw","go_home"]},"earlier_best":700}`
+  )
+  expect heading(tab) == "Spring 1" and shown(tab, ".masthead dd") == "1 of 10 | 18 | 0 | 18 | 700"
+  expect tab.count(css(".alert")) == 0 and open_offers(tab) == 2
+  tab.click(offer(each(1, 2)))
+  expect shown(tab, ".masthead dd") == "1 of 10 | 9 | 0 | 9 | 700"
 }
