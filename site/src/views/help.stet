@@ -37,6 +37,10 @@ pub view Help(on.close) {
       " and unstored moss is spent first. The find joins next winter's bag for good, even after a "
       "disaster. Each gives 1 moss when it's drawn, and does one thing more."
     </p>
+    <p>
+      "If you bought none that winter, " <b>"you can still buy a find in spring,"</b>
+      " at the same price, until you go on to summer. After a disaster, only stored moss can pay."
+    </p>
     <TokenRule token={:cloudberry}>
       <b>"A cloudberry"</b> " gives {cloudberry_moss_per_owl} more moss for each owl that's out."
     </TokenRule>

@@ -17,6 +17,7 @@ test "the rules sheet explains each find, its price and its keys" with test_tabs
   rules = shown(tab, ".help p")
   for part in [
     "Your first costs 3 moss, and each later one costs 2 more.",
+    "you can still buy a find in spring, at the same price",
     "A cloudberry gives 2 more moss for each owl that's out.",
     "A root gives 1 more for each tunnel",
     "A larder stores all the moss that you hold",
