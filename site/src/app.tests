@@ -4,7 +4,7 @@ import json
 import test_tabs { BrowserTab, css, wait }
 import ./finds { pair_for }
 import ./helpers {
-  bag_counts, begin_winter, draw, end_winter, idle_through_game, open_game, pick, shown,
+  bag_counts, begin_winter, draw, end_winter, idle_through_game, open_game, open_save, pick, shown,
 }
 import ./journal { Journal }
 
@@ -14,8 +14,10 @@ const token_names: List<Text> = [
   "sprig", "cushion", "tunnel", "owl", "cloudberry", "root", "larder", "snowdrift",
 ]
 
+type Buying = nothing | in_winter | in_spring
+
 type Scorekeeper {
-  is_buyer: Bool,
+  buying: Buying,
   price: Int = 3,
   colony: Int = 18,
   sent: Int = 0,
@@ -73,17 +75,23 @@ fn Tally.draw_and_count(edit self, tab: BrowserTab) {
   }
 }
 
-fn Tally.buy(edit self, tab: BrowserTab, price: Int) {
+// `preview` is what the offers should say before the colony that the purchase would leave.
+fn Tally.buy_if_able(edit self, tab: BrowserTab, price: Int, preview: Str) {
+  can_buy = @spent == 0 and price <= if @out == 3 { @stored } else { @moss }
+  expect tab.count(css(".offers.open")) == Int(can_buy)
+  if not can_buy { return }
+
   @find = tab.texts(css(".offer strong"))[price / 2 % 2]
   for _ in 0..price {
-    if @stored == @moss { @stored -= 1 }
+    if @stored == @moss or @out == 3 { @stored -= 1 }
     @moss -= 1
   }
 
-  expect shown(tab, ".offers p") == "Buy one for {price} moss. Going home then gives {@spring()}."
+  expect shown(tab, ".offers p") == "Buy one for {price} moss. {preview} {@spring()}."
   tab.click(css(".offer", showing: @find))
   expect kind_in(shown(tab, ".bought strong")) == kind_in(@find)
   (@find, @spent) = (shown(tab, ".bought strong"), price)
+  @check_counts(tab)
 }
 
 fn Tally.check_counts(self, tab: BrowserTab) {
@@ -121,15 +129,7 @@ fn Tally.check_warning(self, tab: BrowserTab) {
 fn Tally.gather(edit self, tab: BrowserTab, draws: Int, price: Int?) {
   @check_counts(tab)
   for _ in 0..draws {
-    if price is some(cost) {
-      can_buy = @spent == 0 and @moss >= cost
-      expect tab.count(css(".offers.open")) == Int(can_buy)
-      if can_buy {
-        @buy(tab, cost)
-        @check_counts(tab)
-      }
-    }
-
+    if price is some(cost) { @buy_if_able(tab, cost, "Going home then gives") }
     @check_warning(tab)
     @draw_and_count(tab)
     @check_counts(tab)
@@ -144,9 +144,14 @@ fn Scorekeeper.play_winter(edit self, tab: BrowserTab, year: Int) {
   var tally = Tally { autumn, packed: @packed, left: @packed }
   tally.gather(
     tab,
-    if @is_buyer { 14 } else { 9 },
-    if @is_buyer and year < 10 { @price } else { none },
+    if @buying == :nothing { 9 } else { 14 },
+    if @buying == :in_winter and year < 10 { @price } else { none },
   )
+  if @buying == :in_spring and year < 10 {
+    if tally.out < 3 { tab.click("Go home") }
+    tally.buy_if_able(tab, @price, "The colony would then be")
+  }
+
   end_winter(tab)
   @colony = tally.spring()
   @packed[3] = 4 + autumn / 10
@@ -192,14 +197,15 @@ fn Scorekeeper.play_summer(edit self, tab: BrowserTab, year: Int) {
 
 test "every figure in a whole game agrees with the scorekeeper's" {
   set_time_limit(120s)
-  (tundra, is_buyer) = each((2, false), (9, false), (404, false), (2, true), (9, true), (404, true))
+  (tundra, buying) = (each(2, 9, 404), each(Buying.nothing, :in_winter, :in_spring))
   tab = open_game(tundra: tundra)
-  var keeper = Scorekeeper { is_buyer }
+  var keeper = Scorekeeper { buying }
   for year in 1..=10 {
     keeper.play_winter(tab, year)
     if year < 10 { keeper.play_summer(tab, year) } else { keeper.ledger.push("The end") }
   }
 
+  expect (keeper.price > 3) == (buying != :nothing)
   score = keeper.sent + keeper.colony
   expect shown(tab, ".total") == "{score} lemmings"
   expect shown(tab, ".parts") == "{keeper.sent} sent away + {keeper.colony} at home"
@@ -288,4 +294,36 @@ test "on a phone the offers, the warning and the buttons show together, and stay
   tab.press("4")
   expect tab.count(css(".bought")) == 1
   expect parts.map(part => tab.bounding_box(css(part))) == places
+}
+
+test "on a phone the offers, the news and its button show together, and stay where they are" {
+  set_time_limit(120s)
+  var played = each(Journal { tundra: 2 }, late_boom())
+  while played.replay().has_free_draw() { played.add(:draw) }
+  tab = open_game()
+  tab.resize(375, 667)
+  tab.store(:local, "lemming-year", "\{\"journal\":{json.encode(played)},\"earlier_best\":2500}")
+  tab.reload()
+  tab.click("Go home")
+  parts = [".offers", ".notice", ".notice button"]
+  places = parts.map(part => tab.bounding_box(css(part)))
+  expect tab.count(css(".offers.open")) == 1
+  expect tab.bounding_box(css(".masthead")).y >= 0.0
+    and places.all(box => box.y + box.height <= 667.0)
+
+  tab.tap(css(".offer:first-of-type"))
+  expect tab.count(css(".bought")) == 1
+  expect parts.map(part => tab.bounding_box(css(part))) == places
+}
+
+test "a purchase in spring doesn't move the offers, even on the narrowest phone" {
+  set_time_limit(120s)
+  var played = late_boom()
+  while played.replay().has_free_draw() { played.add(:draw) }
+  played.add(:go_home)
+  tab = open_save("\{\"journal\":{json.encode(played)}}")
+  tab.resize(each(320, 340), 667)
+  before = tab.bounding_boxes(css(".offer"))
+  tab.press("4")
+  expect tab.count(css(".bought")) == 1 and tab.bounding_boxes(css(".offer")) == before
 }

@@ -43,8 +43,11 @@ test "a double press on an offer buys it and does nothing else" {
   set_time_limit(120s)
   tab = open_game()
   (width, height) = each((1280, 800), (375, 667))
+  is_spring = each(false, true)
   tab.resize(width, height)
   helpers.draw(tab, 11)
+  if is_spring { tab.click("Go home") }
+  moves = saved_journal(tab).moves
   wait(1s)
   before = tab.bounding_box(helpers.offer(2))
   press_twice(
@@ -53,16 +56,36 @@ test "a double press on an offer buys it and does nothing else" {
     each(Input.mouse, :finger, :key("5"), :key("enter"), :key("space")),
   )
   wait(5s)
-  expect saved_journal(tab).moves == List.filled(11, Move.draw) + [:buy(:snowdrift)]
+  expect saved_journal(tab).moves == moves + [:buy(:snowdrift)]
   expect tab.bounding_box(helpers.offer(2)) == before
 }
 
 test "a purchase is dropped if another tab has just moved" {
   tab = open_game()
   helpers.draw(tab, 4)
-  save_unheard(tab, List.filled(5, Move.draw))
+  ahead = List.filled(4, Move.draw) + [each(Move.draw, :go_home)]
+  save_unheard(tab, ahead)
   tab.press("4")
-  expect saved_journal(tab).moves == List.filled(5, Move.draw)
+  expect saved_journal(tab).moves == ahead
+}
+
+test "a purchase in spring is dropped if another tab has just bought, or gone on to summer" {
+  tab = helpers.open_spring(11)
+  ahead = saved_journal(tab).moves + [each(Move.buy(:snowdrift), :leave_spring)]
+  save_unheard(tab, ahead)
+  tab.press("4")
+  expect saved_journal(tab).moves == ahead
+}
+
+test "a double press on Go home buys nothing" {
+  set_time_limit(120s)
+  tab = open_game()
+  (width, height) = each((1280, 800), (375, 667))
+  tab.resize(width, height)
+  helpers.draw(tab, 11)
+  press_twice(tab, "Go home", each(Input.mouse, :key("enter"), :key("space")))
+  wait(5s)
+  expect saved_journal(tab).moves == List.filled(11, Move.draw) + [:go_home]
 }
 
 test "a risk can be taken once its warning has shown for half a second" {
@@ -139,11 +162,13 @@ test "a new game keeps a best score that another tab has just made" {
   expect heading(tab) == "Winter 1" and shown(tab, ".best") == expected
 }
 
-// Each of these leaves a game under way: in winter, with a find to buy, in spring and in summer.
+// Each of these leaves a game under way: in winter and in spring, with a find to buy and
+// without, and in summer.
 const openings: List<List<Move>> = [
   [:draw],
   [:draw, :draw, :draw, :draw],
   [:draw, :go_home],
+  [:draw, :draw, :draw, :draw, :go_home],
   [:draw, :go_home, :leave_spring],
 ]
 

@@ -1,5 +1,7 @@
 import test_tabs { BrowserTab, css }
-import ../helpers { begin_winter, draw, end_winter, open_game, pick, shown }
+import ../helpers {
+  begin_winter, draw, end_winter, idle_through_game, open_game, open_spring, pick, shown,
+}
 
 with test_tabs
 
@@ -47,4 +49,12 @@ test "no figure of the table crowds another or is off the screen, on a phone or 
       }
     }
   }
+}
+
+test "the table and the chart have a purchase that was made in spring" {
+  tab = open_spring(11)
+  tab.press("4")
+  idle_through_game(tab, "dig")
+  expect shown(tab, "tbody tr:nth-child(1) td") == "1 | 18 | 4 | 9 | 3 | 0 | 6 | 24 | Root | Dug"
+  expect shown(tab, ".chart [data-year='1'] .count") == "24"
 }

@@ -39,3 +39,8 @@ small { display: block; font-size: 0.75rem; font-weight: 400 }
   .offers { --token-size: 1.4rem }
   p, .offer { font-size: 0.7rem }
 }
+
+/* This keeps the spring's preview on one line. */
+@media (max-width: 339px) {
+  .open p { letter-spacing: -0.03em }
+}
