@@ -1,5 +1,9 @@
 .lost { color: var(--alarm) }
 
+/* The table would otherwise paint its own gray over the panel. */
+.panel :global(tr) { --row-background: var(--panel) }
+.panel :global(tbody tr:hover) { --row-background: var(--muted) }
+
 @media (max-width: 1020px) {
   .panel :global(:is(td, th)) { padding-inline: 0.3rem }
 }
