@@ -81,7 +81,8 @@ button.big:is(:disabled, [aria-disabled="true"]) { opacity: 0.35 }
   .panel { padding-inline: 0.85rem }
 }
 
-@media (max-width: 600px), (max-height: 770px) {
+/* A window needs to be taller than this for both the whole picture and roomy panels. */
+@media (max-width: 600px), (max-height: 842px) {
   .panel { gap: 0.5rem; padding-block: 0.75rem }
   .panel.turn { gap: 0.7rem; padding-block: 0.85rem }
 }

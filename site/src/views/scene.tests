@@ -1,5 +1,5 @@
-import test_tabs { css }
-import ../helpers { draw, open_game }
+import test_tabs { BrowserTab, css }
+import ../helpers { begin_winter, draw, open_game, open_summer, pick }
 
 test "the scene has the owls that are in the bag, those that are out, and the nests"
     with test_tabs {
@@ -7,4 +7,26 @@ test "the scene has the owls that are in the bag, those that are out, and the ne
   expect tab.count(css(".flying")) == 4
   draw(tab, 8)
   expect [".flying", ".landed", ".nest"].map(part => tab.count(css(part))) == [1, 2, 3]
+}
+
+fn expect_whole_nests(tab: BrowserTab, count: Int) {
+  (picture, nests) = (tab.bounding_box(css(".scene")), tab.bounding_boxes(css(".nest")))
+  expect nests.size == count
+  expect nests.all(nest => nest.y + nest.height <= picture.y + picture.height)
+}
+
+test "both rows of nests show whole from 1280 by 800 up, with the buttons still in sight"
+    with test_tabs {
+  set_time_limit(120s)
+  tab = open_summer()
+  tab.resize(1280, 800)
+  pick(tab, "breed")
+  expect_whole_nests(tab, 11)
+  begin_winter(tab)
+  for height in [800, 842, 843, 900] {
+    tab.resize(1280, height)
+    expect_whole_nests(tab, 11)
+    panel = tab.bounding_box(css(".turn"))
+    expect tab.bounding_box(css(".masthead")).y >= 0.0 and panel.y + panel.height <= F64(height)
+  }
 }
