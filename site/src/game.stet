@@ -24,6 +24,8 @@ pub type Game {
   // Every winter of the game follows from the year before it.
   claim if @past.last() is some(last) { follows(last, @winter) } else { is_first(@winter) }
   claim every i in 1..@past.size { follows(@past[i - 1], @past[i].winter) }
+  // The bag never has more than one find for each year gone by.
+  claim @winter.forage.packed.finds() <= @past.size
   // A disaster ends the foraging.
   claim if @season == :winter { not @winter.forage.is_disaster() }
   // The game ends after the tenth winter, and no sooner.
@@ -173,6 +175,10 @@ pub fn Game.buy(edit self, find: Find) {
     } else {
       min(before.stored, before.moss() - cost)
     }
+
+  // Each moss that's spent is one young fewer in every nest, and lost moss never pays.
+  claim @winter.spring_colony() == old @winter.spring_colony() - @winter.nests() * cost
+  claim @winter.forage.lost() == before.lost() and @winter.forage.fed() == before.fed() - cost
 
   // The colony is the one that the offer previewed.
   claim @winter.spring_colony() == old @colony_after_buying()

@@ -78,6 +78,11 @@ fn make(move: Move, edit game: Game, tundra: Tundra) {
       game.winter.forage.bought == find and next_pick(game, tundra) == next_pick(old game, tundra)
   }
 
+  // Once a year has its find, no move of that year replaces it or spends any more.
+  claim if before.bought is not none and move is not :follow(_) {
+    game.winter.forage.bought == before.bought and game.winter.forage.spent == before.spent
+  }
+
   // Once the tenth winter has ended, no move reopens the game or changes its score.
   claim if old game.year() == 10 and old game.season != :winter {
     game.year() == 10 and game.season != :winter and game.score() == old game.score()
