@@ -60,7 +60,7 @@ fn census_of(counted: Winter, year: Int) -> Census {
     year,
     autumn: counted.colony,
     owls: counted.owls(),
-    moss: counted.forage.gathered(),
+    moss: counted.forage.gathered,
     find: counted.forage.bought,
     spent: counted.forage.spent,
     lost: counted.forage.lost(),

@@ -13,6 +13,8 @@ pub type Forage {
   pub readonly drawn: List<Token> = [],
   // The moss that each drawn token gave.
   pub readonly gains: List<Size> = [],
+  // Their sum. It's kept as a running total, so that a draw can be proved not to overflow.
+  pub readonly gathered: Int = 0,
   // The owls that no tunnel canceled, and no snowdrift put back.
   pub readonly owls_out: Size = 0,
   pub readonly returned_owls: Size = 0,
@@ -28,8 +30,10 @@ pub type Forage {
     @bag.count(token) + @drawn.count(it => it == token)
       == @packed.count(token) + if token == :owl { @returned_owls } else { 0 }
   }
+  claim @bag.total() + @drawn.size == @packed.total() + @returned_owls
   claim @returned_owls <= @packed.snowdrifts - @bag.snowdrifts
   claim @gains.size == @drawn.size
+  claim @gathered == @gains.sum()
   // Without a cloudberry or a root, the moss can be counted from the tokens in any order.
   claim if @bag.cloudberries == @packed.cloudberries and @bag.roots == @packed.roots {
     @gains.sum()
@@ -60,10 +64,8 @@ pub fn Forage.is_disaster(self) -> Bool {
 
 pub fn Forage.can_draw(self) -> Bool { not @is_disaster() and @bag.total() > 0 }
 
-pub fn Forage.gathered(self) -> Int { @gains.sum() }
-
 // The moss that's held, stored or not, and whether or not it gets home.
-pub fn Forage.moss(self) -> Int { @gathered() - @spent }
+pub fn Forage.moss(self) -> Int { @gathered - @spent }
 
 pub fn Forage.lost(self) -> Int {
   // Only a disaster loses moss, and it never loses what's stored.
@@ -116,13 +118,15 @@ pub fn Forage.draw(edit self, pick: Int) {
   tunnels_drawn = @taken(:tunnel)
   token = @bag.remove_at(pick)
   @drawn.push(token)
-  @gains.push(gain_from(token, @owls_out, tunnels_drawn))
+  gain = gain_from(token, @owls_out, tunnels_drawn)
+  @gains.push(gain)
+  @gathered += gain
   match token {
     :sprig | :cushion | :cloudberry | :root => {}
     :tunnel => @unused_tunnels += 1
     :owl if @unused_tunnels > 0 => @unused_tunnels -= 1
     :owl => @owls_out += 1
-    :larder => @stored = @gains.sum() - @spent
+    :larder => @stored = @gathered - @spent
     :snowdrift => if @owls_out > 0 {
       @owls_out -= 1
       @returned_owls += 1

@@ -1,6 +1,6 @@
 // Proofs that the warning tells the truth. None of them repeats its formula. Each compares what it
-// says with what a draw then does. A draw's sums are guarded, so each is about the draws that
-// return. Only a bag far bigger than any game's could make one overflow.
+// says with what a draw then does. `every_draw_returns` shows that they pass over no draw, up to a
+// billion tokens and a billion moss. Beyond that, they still hold for any draw that returns.
 import ./bag { counts_are_the_odds }
 import ./forage { Forage }
 import ./winter { Winter }
@@ -8,6 +8,33 @@ import ./winter { Winter }
 fn after_draw(take forage: Forage, pick: Int) -> Forage {
   if forage.can_draw() and 0 <= pick < forage.bag.total() { forage.draw(pick) }
   forage
+}
+
+const billion = 1_000_000_000
+
+spec fn is_within_a_billion(forage: Forage) -> Bool {
+  forage.packed.total() <= billion and forage.gains.sum() - forage.spent <= billion
+}
+
+// No draw panics, overflows or runs forever, and nor does the warning before it or after it.
+pub proof fn every_draw_returns(before: Forage, pick: Int) {
+  require is_within_a_billion(before)
+  claim before.can_draw() returns _ and before.warning() returns _
+  claim after_draw(before, pick) returns _
+  claim if after_draw(before, pick) returns after {
+    after.warning() returns _ and after.is_disaster() returns _
+  }
+}
+
+// Nor does working out the colony that a disaster leaves, before it or after it. Stored moss feeds
+// every nest, so with any of that the colony needs a limit too.
+pub proof fn every_disaster_is_counted(before: Winter, pick: Int) {
+  require is_within_a_billion(before.forage)
+  require before.colony <= billion or before.forage.stored == 0
+  claim before.colony_after_disaster() returns _
+  claim if after_draw(before.forage, pick) returns forage and forage.is_disaster() {
+    Winter { ..before, forage }.spring_colony() returns _
+  }
 }
 
 pub proof fn no_disaster_comes_unannounced(before: Forage, pick: Int) {
