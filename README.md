@@ -110,6 +110,10 @@ or says, or what a click or a key does.
   as the risk begins, and only a tunnel or an owl that goes back adds to them. "All clear" lasts for
   the rest of the winter. A disaster leaves the colony that the warning gave. All this holds with
   any finds. Putting those figures into words, and the percentage, are only tested.
+- **Those proofs pass over no draw** in a winter whose bag began with up to a billion tokens, while
+  up to a billion moss is held: every such draw is proved to return, and so is its warning. The
+  colony that a disaster leaves is covered too, though with stored moss only for colonies of up to a
+  billion. Beyond those sizes, the proofs cover the draws that return.
 - It's a disaster exactly when three more owls than tunnels have been drawn, not counting those that
   went back, and that ends the winter. A colony has the fewest nests that hold it. The spring colony
   is 2 for each nest, and 1 more in each for every moss that's held, or after a disaster for every
@@ -118,11 +122,16 @@ or says, or what a click or a key does.
 - Each token gives the moss that the rules say. A larder stores all that's held, and a snowdrift
   returns one owl just when one is out. Which owl the tray marks is only tested.
 - **Every moss gathered is spent, lost or fed,** and only one of those. Only a disaster loses any,
-  and never what's stored. Nobody spends moss that they don't hold.
+  and never what's stored. Nobody spends moss that they don't hold, or that a disaster has taken.
 - A find can be bought just when the rules say, and only if it's in that tundra's pair for the year.
   It costs its price, takes unstored moss first, and leaves the colony that was previewed. It
   changes neither the bag, the warning nor the next pick, and it's in every later winter's bag.
   Choosing the pairs is only tested.
+- **Buying late gives the same game as buying just before going home,** and going home changes
+  neither the price, the preview nor whether a find can be bought. In either season, each moss spent
+  is one young fewer in every nest.
+- **Nobody gets more than one find a year.** No move replaces a year's find or pays for another, and
+  the bag never has more finds than years have gone by.
 - The first colony and bag, what each plan does to them, and the score are as the rules say. No
   summer plan lowers the score.
 - A move is accepted just when the rules allow it. Replaying a whole save, move after move, is only
@@ -137,11 +146,12 @@ or says, or what a click or a key does.
 ## What's only tested
 
 - That the page shows those numbers, in the bag, the gauges, the warning, the forecast, the chart,
-  the table and the score. Six whole games, three of them with finds, are checked against a
-  scorekeeper that has its own sums.
+  the table and the score. Nine whole games are checked against a scorekeeper that has its own sums.
+  Three of them buy finds in winter, and three in spring.
 - That a pair is two different finds, and that the six pairs are about equally common in each year,
   over 6,000 tundras. One tundra's offers are recorded, since saved purchases rely on them.
 - That a game with no purchase is as it was before there were finds, by the scores of 1,000 games.
+  Another 1,000 show that one whose purchases are all in winter is unchanged too.
 - The warning's words, against what the owls then do, for up to 15 owls and 10 tunnels, and for
   colonies of up to 301.
 - That the picks are even at each draw of a ten-winter game, and that no two of those draws share
@@ -149,14 +159,16 @@ or says, or what a click or a key does.
   recorded, so that a change which would alter saved games is noticed.
 - The rules above against moving blind: double clicks, taps and keys on Draw and on an offer, held
   keys, a click, a tap or a key that would leave a spring early, and both waits after a replay, a
-  reload, a dialog or a hidden tab. So are a purchase's effects on a run and on the wait. Double
+  reload, a dialog or a hidden tab. So are a purchase's effects on a run and on both waits. Double
   clicks are also tried on "Go home" and "Begin winter". The controls of each season are tried with
   a key that's struck twice, and in a tab that's behind.
 - That no control of the tenth spring or the result loses a score from the best, and when the result
   says "Your best yet".
 - The summer's estimate of next winter's moss, against every order of small bags with finds.
-- That the offers, the warning and the three buttons show together on a phone of 375 by 667, and
-  that the title and the final table fit at 320 wide.
+- That the offers, the warning and the three buttons show together on a phone of 375 by 667, as do
+  the offers, the news and its button, and that the title and the final table fit at 320 wide.
+- That both rows of nests show whole at 1280 by 800. A shorter window still crops the picture, to
+  keep the buttons in sight.
 - That the chart's axis exceeds a peak of 40 to 500,000 by a quarter at most.
 - The rules above for a damaged save, at loading and while the page is open, and where the message
   lies on three sizes of phone.
@@ -172,9 +184,10 @@ lost.
 ## The code
 
 In site/src, the rules are in `bag`, `forage`, `finds`, `winter`, `summer`, `owls` and `game`, and
-the warning's proofs are in `warning_proofs`. `journal` rebuilds a game from its seed and its moves,
-so a change to a rule also changes any game that's saved. A version from before the finds can't read
-a save that has a purchase. `session` has the state, and views/ draws it.
+the proofs that compare moves are in `warning_proofs` and `purchase_proofs`. `journal` rebuilds a
+game from its seed and its moves, so a change to a rule also changes any game that's saved. A
+version from before the finds can't read a save that has a purchase, and one from before the offers
+stayed open skips a purchase that was made in spring. `session` has the state, and views/ draws it.
 
 The page uses Stet's look, icons, dialogs, toasts, shortcuts and data table, whose rows are cards on
 a phone. The chart is drawn by hand, since there's no part for one. Tooltips are left out so that
