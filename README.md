@@ -96,52 +96,57 @@ If a save is damaged:
 
 ## What's proved
 
-These are about the code of the rules, for calls that return. No proof covers what the page draws
-or says, or what a click or a key does.
+The proofs are about the rules, one move at a time. They all stop at the same three places:
+
+- **The page is only tested:** what it draws or says, and what a click or a key does. That includes
+  the sums that it does itself, such as the owl forecast and the warning's percentage.
+- **Putting the moves together is only tested.** The page rebuilds the game from its saved moves
+  after every move, as well as on a reload.
+- **They don't rule out a crash.** They say that the answer is right whenever the code gives one.
+  The one exception, for draws, is below.
+
+Within those limits, these are proved:
 
 - **The bag is exact.** Each token that began the winter is either counted in the bag or has been
-  drawn, and an owl that went back is counted in the bag again. Of the possible picks, each kind
-  comes out for just as many as its count, and a draw in a game takes the token of its pick. That
-  the picks are even is only tested.
+  drawn, and an owl that went back is counted in the bag again. A draw picks one token by its
+  number, and each kind has just as many numbers as its count. That every number is equally likely
+  is only tested.
 - **The owls follow the rule above** in every winter. Next winter's owls are settled as this one
-  begins, and no move changes them. The forecast panel does its own sum, which is only tested.
-- **The warning is true.** No disaster comes without a warning of risk. "2 in 11" means that just 2
-  of the 11 possible picks are a disaster. The owls that you're told you can survive run out just
-  as the risk begins, and only a tunnel or an owl that goes back adds to them. "All clear" lasts for
-  the rest of the winter. A disaster leaves the colony that the warning gave. All this holds with
-  any finds. Putting those figures into words, and the percentage, are only tested.
-- **Those proofs pass over no draw** in a winter whose bag began with up to a billion tokens, while
-  up to a billion moss is held: every such draw is proved to return, and so is its warning. The
-  colony that a disaster leaves is covered too, though with stored moss only for colonies of up to a
-  billion. Beyond those sizes, the proofs cover the draws that return.
+  begins, and no move changes them.
+- **The warning is true,** with any finds. No disaster comes without a warning of risk. "2 in 11"
+  means that just 2 of the 11 tokens would be a disaster. The owls that you're told you can survive
+  run out just as the risk begins, and only a tunnel or an owl that goes back adds to them. "All
+  clear" lasts for the rest of the winter. A disaster leaves the colony that the warning gave.
+- **The warning's proofs cover every draw,** up to a billion tokens and a billion moss. Within those
+  sizes, drawing the picked token can't crash or hang, and nor can working out the warning or the
+  colony that a disaster leaves. With stored moss, that last is proved for colonies of up to a
+  billion. That picking the token can't crash is only tested.
 - It's a disaster exactly when three more owls than tunnels have been drawn, not counting those that
-  went back, and that ends the winter. A colony has the fewest nests that hold it. The spring colony
-  is 2 for each nest, and 1 more in each for every moss that's held, or after a disaster for every
-  moss that's stored. A disaster is never better than going home, and with nothing stored it never
-  makes a colony grow.
+  went back, and that ends the winter. A disaster is never better than going home, and with nothing
+  stored it never makes a colony grow.
+- A colony has the fewest nests that hold it. In spring each nest has 2 lemmings, and 1 more for
+  every moss that's held. After a disaster, only stored moss counts.
 - Each token gives the moss that the rules say. A larder stores all that's held, and a snowdrift
-  returns one owl just when one is out. Which owl the tray marks is only tested.
+  puts one owl back if any is out.
 - **Every moss gathered is spent, lost or fed,** and only one of those. Only a disaster loses any,
   and never what's stored. Nobody spends moss that they don't hold, or that a disaster has taken.
 - A find can be bought just when the rules say, and only if it's in that tundra's pair for the year.
   It costs its price, takes unstored moss first, and leaves the colony that was previewed. It
-  changes neither the bag, the warning nor the next pick, and it's in every later winter's bag.
-  Choosing the pairs is only tested.
-- **Buying late gives the same game as buying just before going home,** and going home changes
-  neither the price, the preview nor whether a find can be bought. In either season, each moss spent
-  is one young fewer in every nest.
+  doesn't change this winter's bag, the warning or the next draw, and it's in every later winter's
+  bag. Choosing the pairs is only tested.
+- **Buying late gives the same game as buying just before going home.** Going home doesn't change
+  the price, the preview or whether a find can be bought. In either season, each moss spent is one
+  young fewer in every nest.
 - **Nobody gets more than one find a year.** No move replaces a year's find or pays for another, and
   the bag never has more finds than years have gone by.
 - The first colony and bag, what each plan does to them, and the score are as the rules say. No
   summer plan lowers the score.
-- A move is accepted just when the rules allow it. Replaying a whole save, move after move, is only
-  tested.
-- The rows behind the chart and the table have each year's counts as it was played. Plotting them
-  is only tested.
-- The game can't be over before the tenth winter, and there's no eleventh.
+- A move is accepted just when the rules allow it.
+- The figures behind the chart and the table are each year's counts as it was played.
+- The game can't be over before the tenth winter, and there's no eleventh. It's under way from its
+  first move until that winter ends.
 - A game's score counts toward the best just when its tenth winter has ended, and no move changes
-  that score afterward. A game is under way from its first move until then. Showing the best, and
-  carrying it into the next game, are only tested.
+  that score afterward. Carrying the best into the next game is only tested.
 
 ## What's only tested
 
