@@ -47,3 +47,57 @@ program, and README.md now names both gaps.
   move, so no find could have been bought in spring.
 - Choosing the 26th token of a winter panicked. The proof that every draw returns begins once the
   token has been chosen.
+
+## 2027-01-08, a second review, of b1dd137
+
+**One bug was found, in the layout.** No wrong figure was found. This review looked where the first
+didn't, again on the built page in Chromium alone, with phones emulated.
+
+### Bug: with a larger browser font, "Go home" is cut off and can't be clicked
+
+- **Input.** Set Chromium's font size to "Very large" (24 pixels), in a window 1093 wide, which is a
+  laptop of 1366 at 125% scaling. On tundra 2, draw eleven tokens.
+- **The right answer.** "Go home" can be seen and clicked, at least after scrolling. Going home or
+  risking a draw is the game's main choice, and the player has 9 moss to lose.
+- **What it did.** The bag's column stays at the side, and the board is cut off at its right edge.
+  All of "Go home" is gone, as are "Colony if you go home" and the second offer's words. There's no
+  sideways scroll bar, and the wheel doesn't bring them back. So the only way to end the winter with
+  a mouse is "Risk a draw". The key H still works, and Tab brings the button into view.
+- **How far it goes.** With that font the button was wholly hidden at each width tried from 1021 to
+  1200, and 47 of its 166 pixels showed at 1280. With "Large" (20 pixels), it was wholly hidden at
+  1024, and half hidden at 1093. It was whole at 1020 with either, and with the usual font at every
+  width tried.
+
+### What else was tried
+
+- 32 whole games with finds. 864 of the summer's estimates of moss agreed with a separate simulation,
+  to within its noise (0.17 moss at worst). In all 320 winters, the tray's marks and the chart's
+  points and owl counts agreed with the final table. The closing stories read true.
+- A tab that stayed open while another replaced its save 200 times. It always showed just what a
+  freshly loaded page did. Also a frozen tab, and coming back by the Back button after another tab
+  had moved.
+- The summer's cards, slider and keys in mixed order, and the slider's ends. Caps Lock, modifier
+  keys, the number pad, and a run of draws behind a dialog.
+- What comes under the pointer as the season changes, at 26 sizes of window. Double clicks or taps
+  on "Begin winter" and the dialogs' buttons, in 21 windows, made no extra move.
+- A winter of 33 tokens on a phone, widths from 320 to 1280, high contrast, and "Copy the result"
+  with the clipboard allowed and refused.
+
+### For the owner to decide
+
+These add to the first review's five.
+
+1. **A second tap on "Begin winter" can throw the winter away.** On a touch screen of 1024 by 768 or
+   667 by 375, "Go home" takes the place of that button's right end. A double tap is dropped, but a
+   second tap 550 ms after the first goes home with nothing drawn, and can't be undone. On tundra 2,
+   draw eleven, go home and dig: that tap leaves 12 of the 33 lemmings. Should going home with no
+   token drawn ask first?
+2. **A screen reader isn't told what was drawn.** On tundra 2, the second and third draws are sprigs,
+   and neither changes any text that's marked to be read out. Other draws change only the warning
+   or the offers' line. This was seen in the page's markup, and no screen reader was tried.
+3. **A save that loses its last character loses the best score for good,** as README.md allows. With
+   a best of 2,500 still legible in it, the page shows none, and the next draw writes over it. The
+   message speaks only of the game.
+4. **On a phone held sideways, at 844 by 390, the game opens with its three buttons below the
+   screen,** and its title and "How to play" above it. Scrolling reaches them.
+5. **The letter keys do nothing on a Russian layout.** The key in D's place doesn't draw.
