@@ -83,9 +83,9 @@ class Tab:
         return self.evaluate(f"document.querySelector({json.dumps(selector)})?.innerText")
 
     def click(self, label):
-        """Scrolls down to a button or a label, but never sideways, and clicks its middle."""
+        """Scrolls down to a control, but never sideways, and clicks its middle."""
         x, y = self.evaluate(f"""{{
-            const control = [...document.querySelectorAll('button, label')]
+            const control = [...document.querySelectorAll('button, label, summary')]
                 .find(it => it.innerText.trim().startsWith({json.dumps(label)}))
             scrollBy(0, control.getBoundingClientRect().y - innerHeight / 2)
             const box = control.getBoundingClientRect();
