@@ -13,6 +13,7 @@ It's written in Stet, whose pages are experimental. This one has only been tried
 
     stet run --watch    # serves the page, and needs Node 22.15 or later
     stet prove --thorough && stet test --thorough --scripts
+    slow/every_font.sh  # after changing a style sheet. It and test/ need Python 3.10 or later
     stet release        # writes the site to site/dist
 
 ## The rules
@@ -174,6 +175,9 @@ Within those limits, these are proved:
   the offers, the news and its button, and that the title and the final table fit at 320 wide.
 - That both rows of nests show whole at 1280 by 800. A shorter window still crops the picture, to
   keep the buttons in sight.
+- That no control, figure or sentence is cut off at the side, with a browser font of 16 to 24 pixels
+  and a window from 375 wide. That's measured in every season, on the result and in the dialogs, at
+  about 20 widths for each font. The gate tries 16 and 24, and slow/every_font.sh tries all nine.
 - That the chart's axis exceeds a peak of 40 to 500,000 by a quarter at most.
 - The rules above for a damaged save, at loading and while the page is open, and where the message
   lies on three sizes of phone.

@@ -77,12 +77,14 @@ button.primary { border-color: transparent; background: var(--lemming); color: #
 button.big:hover:enabled { filter: brightness(1.12) }
 button.big:is(:disabled, [aria-disabled="true"]) { opacity: 0.35 }
 
-@media (max-width: 600px) {
+/* Every sheet gives the window's size in em, so that the layout changes with the browser's font. Below
+   20em is a phone with a large font, where most things have to go one above another. */
+@media (max-width: 37.5em) {
   .panel { padding-inline: 0.85rem }
 }
 
 /* A window needs to be taller than this for both the whole picture and roomy panels. */
-@media (max-width: 600px), (max-height: 842px) {
+@media (max-width: 37.5em), (max-height: 52.625em) {
   .panel { gap: 0.5rem; padding-block: 0.75rem }
   .panel.turn { gap: 0.7rem; padding-block: 0.85rem }
 }

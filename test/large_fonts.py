@@ -20,14 +20,14 @@ def save_of(moves, tundra=2):
 
 
 def boom():
-    """The ten winters' moves of a game on tundra 169 that has every find, and 3,240 lemmings."""
-    draws = [16, 9, 9, 7, 17, 7, 28, 31, 5, 3]
-    finds = {0: "cloudberry", 1: "snowdrift", 2: "larder", 4: "root"}
+    """The ten winters' moves of a game on tundra 1751 that has every find, and 15,792 lemmings."""
+    draws = [11, 20, 9, 17, 9, 30, 29, 14, 7, 2]
+    finds = {0: "cloudberry", 1: "root", 2: "larder", 3: "snowdrift"}
     winters, moves = [], []
     for year, count in enumerate(draws):
         moves = moves + ["draw"] * count + ([{"buy": finds[year]}] if year in finds else [])
         winters.append(moves)
-        moves = moves + ["go_home", "leave_spring", {"follow": "dig" if year < 6 else "breed"}]
+        moves = moves + ["go_home", "leave_spring", {"follow": "dig" if year < 5 else "breed"}]
     return winters
 
 
@@ -42,13 +42,13 @@ def screens():
         ("a spring", save_of(ELEVEN_DRAWS + spring), [], "Spring 1"),
         ("a disaster", save_of(["draw"] * 12), [], "Spring 1"),
         ("a summer", save_of(ELEVEN_DRAWS + summer), [], "Summer 1"),
-        ("a purchase", save_of(winters[1], 169), [], "Winter 2"),
-        ("a long winter", save_of(winters[7], 169), [], "Winter 8"),
-        ("a boom's spring", save_of(winters[7] + spring, 169), [], "Spring 8"),
-        ("a boom's summer", save_of(winters[8] + summer, 169), ["Send some away"], "Summer 9"),
-        ("the last winter", save_of(winters[9], 169), [], "Winter 10"),
-        ("the last spring", save_of(winters[9] + spring, 169), [], "Spring 10"),
-        ("the result", save_of(winters[9] + summer, 169), [], "A legend of the north"),
+        ("a purchase", save_of(winters[1], 1751), [], "Winter 2"),
+        ("a long winter", save_of(winters[6], 1751), [], "Winter 7"),
+        ("a boom's spring", save_of(winters[8] + spring, 1751), [], "Spring 9"),
+        ("a boom's summer", save_of(winters[8] + summer, 1751), ["Send some away"], "Summer 9"),
+        ("the last winter", save_of(winters[9], 1751), [], "Winter 10"),
+        ("the last spring", save_of(winters[9] + spring, 1751), [], "Spring 10"),
+        ("the result", save_of(winters[9] + summer, 1751), [], "A legend of the north"),
         ("the rules", save_of([]), ["How to play", "Keys"], "How to play"),
         ("giving up", save_of(ELEVEN_DRAWS), ["New game"], "Start a new game"),
     ]

@@ -10,10 +10,10 @@ aside, .history { display: grid; grid-template-columns: minmax(0, 1fr); gap: 0.9
 /* This lies over the picture, so that the buttons don't move under the pointer when it goes. */
 .alert { position: absolute; inset: 0.6rem 0.6rem auto }
 
-@media (max-width: 1020px) {
+@media (max-width: 63.75em) {
   main { grid-template-columns: minmax(0, 1fr) }
 }
 
-@media (max-width: 600px) {
+@media (max-width: 37.5em) {
   .page { gap: 0.6rem; padding: 0.6rem }
 }

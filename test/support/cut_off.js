@@ -55,7 +55,8 @@
     }
   }
 
-  const page = document.documentElement
-  if (page.scrollWidth > page.clientWidth) faults.add("the page scrolls sideways")
+  for (const sheet of document.querySelectorAll("html, dialog[open]")) {
+    if (sheet.scrollWidth > sheet.clientWidth) faults.add(`${sheet.localName} scrolls sideways`)
+  }
   return [...faults]
 })()

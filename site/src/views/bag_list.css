@@ -14,10 +14,14 @@ b { font-size: 1.25rem; font-variant-numeric: tabular-nums; text-align: end }
 .snowdrift .share div { background: #8fd0ff }
 
 /* On a phone the counts make one row, or two with finds, which fit on the screen with the buttons. */
-@media (max-width: 600px) {
+@media (max-width: 37.5em) {
   ul { grid-template-columns: repeat(4, auto) }
   li { grid-template-columns: auto 1fr; gap: 0.2rem 0.4rem; font-size: 0.75rem }
   li > div { grid-area: 2 / span 2 }
   b { text-align: start }
   small, .share { display: none }
+}
+
+@media (width < 20em) {
+  ul { grid-template-columns: 1fr 1fr }
 }

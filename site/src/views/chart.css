@@ -27,7 +27,11 @@ figcaption [class*="key-"]::before { content: ""; width: 0.55rem; height: 0.55re
 figcaption span.key-owls::before { border-radius: 2px; background: var(--owl) }
 figcaption span.key-disaster::before { background: #ff5d6c }
 
-@media (min-width: 601px) {
+@media (width > 37.5em) {
   .large { font-size: 0.85rem }
   .large figcaption { column-gap: 1.25rem }
+}
+
+@media (width < 20em) {
+  .chart { font-size: 0.55rem }
 }

@@ -5,3 +5,7 @@ h3 { padding-top: 0.3rem; color: var(--lemming); font-size: 1.15rem }
 p { color: #ccd8ea }
 b { color: #fff }
 .token-rule { display: flex; align-items: center; gap: 0.75rem }
+
+@media (width < 20em) {
+  .help { padding-inline: 0.75rem }
+}

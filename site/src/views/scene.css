@@ -3,7 +3,7 @@
 /* In a short window the picture is cropped, to keep the buttons in sight. */
 .scene:not(.over) { --room: calc(100svh - 36.5rem); min-height: clamp(5rem, var(--room), 8.5rem); max-height: max(var(--room), 5rem) }
 
-@media (min-width: 601px) and (max-height: 842px) {
+@media (width > 37.5em) and (max-height: 52.625em) {
   .scene:not(.over) { --room: calc(100svh - 33.75rem) }
 }
 
