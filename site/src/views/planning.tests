@@ -66,6 +66,23 @@ test "a double click on Begin doesn't play the winter too" {
   expect heading(tab) == "Winter 2" and tab.is_visible("20 tokens")
 }
 
+test "a second tap on Begin, where Go home has come, doesn't throw the winter away" {
+  set_time_limit(120s)
+  tab = open_summer()
+  tab.resize(1024, 768)
+  pick(tab, "dig")
+  begin = tab.bounding_box("Begin winter 2")
+  (x, y) = (begin.width - 20.0, begin.height - 8.0)
+  tab.finger_down("Begin winter 2", x, y)
+  tab.finger_up()
+  wait(550ms)
+  home = tab.bounding_box("Go home")
+  tab.finger_down("Go home", begin.x + x - home.x, begin.y + y - home.y)
+  tab.finger_up()
+  wait(1s)
+  expect shown(tab, ".masthead dd") == "2 of 10 | 33 | 0 | 33" and heading(tab) == "Winter 2"
+}
+
 // With 5 owls and 1 tunnel there are 7 runs of moss. A careful player gets 2 of them, or 4 if the
 // tunnel comes before the second owl, which it does 1 time in 3. So that's 8/21 of the moss.
 test "the prospects follow the plan" {
