@@ -213,6 +213,50 @@ test "the tests' walk by Tab reaches a summer's last control" {
   expect tab.is_focused("Begin winter 2")
 }
 
+// The first winter, the second with 33 lemmings, and the tenth, each with nothing drawn.
+fn fresh_winters() -> List<List<Move>> {
+  second = List.filled(11, Move.draw) + [:go_home, :leave_spring, :follow(:dig)]
+  [[], second, copy idle_game()[..27]]
+}
+
+fn expect_no_empty_spring(tab: BrowserTab) {
+  wait(1s)
+  now = saved_journal(tab).replay()
+  expect now.season == :winter or not now.winter.forage.drawn.is_empty()
+}
+
+test "no key ends a winter with nothing drawn, even if it's struck twice" {
+  set_time_limit(120s)
+  (moves, pause) = (fresh_winters()[each(0..3)], each(0ms, 550ms))
+  tab = open_game()
+  strokes = commands.all.map(command => (0, command.keys))
+    + List.filled_by(2 * tab_stops, i => (i / 2, if i % 2 == 0 { "enter" } else { "space" }))
+  for (stop, key) in strokes {
+    resume(tab, moves)
+    wait(1s)
+    tab_to(tab, stop)
+    tab.press(key)
+    wait(pause)
+    tab.press(key)
+    expect_no_empty_spring(tab)
+  }
+}
+
+test "no tap or double click on a button ends a winter with nothing drawn" {
+  set_time_limit(120s)
+  moves = fresh_winters()[each(0..3)]
+  tab = open_game()
+  resume(tab, moves)
+  for label in tab.texts(css("button:enabled")) {
+    for is_finger in [false, true] {
+      resume(tab, moves)
+      wait(1s)
+      if is_finger { tab.tap(label) } else { tab.double_click(label) }
+      expect_no_empty_spring(tab)
+    }
+  }
+}
+
 test "Play again doesn't give up a game that another tab has begun" {
   tab = open_game()
   resume(tab, idle_game())
