@@ -70,8 +70,13 @@ The page also keeps a player from moving blind:
   or the player comes back to the tab.
 - The spring's news gets the same half second, in the tenth spring too. Until then, leaving the
   spring is ignored, and its button is dimmed but keeps the focus.
+- **No winter ends with nothing drawn unless the player has confirmed it.** Going home then asks
+  first, by click, tap or key, and says what colony it would leave. Once a token is drawn, it never
+  asks. The yes gets the same half second and doesn't start with the focus, so a double click, a
+  double tap or a key that's struck twice can't give it. Cancel, Escape, a reload or a move in
+  another tab drops the question. A saved game's moves are never asked about.
 - An ignored press isn't carried out later, and doesn't make the wait longer. Safe draws, buying,
-  going home and the summer's controls never wait.
+  going home after a draw and the summer's controls never wait.
 - A purchase stops "Draw while it's safe", and starts the half second over, for a warning or for the
   news. One that's refused does neither. A double click or tap on an offer buys it and does nothing
   else.
@@ -168,6 +173,8 @@ Within those limits, these are proved:
   reload, a dialog or a hidden tab. So are a purchase's effects on a run and on both waits. Double
   clicks are also tried on "Go home" and "Begin winter". The controls of each season are tried with
   a key that's struck twice, and in a tab that's behind.
+- That no shortcut or control ends a winter with nothing drawn, even if it's pressed twice, and what
+  each answer to the question does.
 - That no control of the tenth spring or the result loses a score from the best, and when the result
   says "Your best yet".
 - The summer's estimate of next winter's moss, against every order of small bags with finds.

@@ -49,6 +49,7 @@ def screens():
         ("the last winter", save_of(winters[9], 1751), [], "Winter 10"),
         ("the last spring", save_of(winters[9] + spring, 1751), [], "Spring 10"),
         ("the result", save_of(winters[9] + summer, 1751), [], "A legend of the north"),
+        ("the question", save_of([]), ["Go home"], "Go home with nothing drawn?"),
         ("the rules", save_of([]), ["How to play", "Keys"], "How to play"),
         ("giving up", save_of(ELEVEN_DRAWS), ["New game"], "Start a new game"),
     ]

@@ -7,6 +7,7 @@ import ./session
 import ./summer { Plan }
 import ./views/bag_list { BagList }
 import ./views/chart { Chart }
+import ./views/empty_winter { EmptyWinter }
 import ./views/ending { Cycles, Ending }
 import ./views/foraging { Foraging }
 import ./views/help { Help }
@@ -24,7 +25,7 @@ view Page() {
 
   // The time to see a warning or the news starts over if a dialog or another tab has been in front.
   task time_notice {
-    restart on session.played, @is_starting, @shows_help, tab.visible
+    restart on session.played, session.is_asking, @is_starting, @shows_help, tab.visible
 
     await session.settle()
   }
@@ -48,6 +49,7 @@ view Page() {
     } else {
       <Playing current={session.current} draft={session.draft}/>
     }
+    if session.is_asking { <EmptyWinter now={session.current.winter}/> }
     if @is_starting { <NewGame on.close={@is_starting = false}/> }
     if @shows_help { <Help on.close={@shows_help = false}/> }
     <toasts.ToastList/>

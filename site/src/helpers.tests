@@ -52,9 +52,21 @@ pub fn open_summer() -> BrowserTab {
   tab
 }
 
+// Reads the question that's asked when nothing has been drawn, and says yes.
+pub fn confirm(tab: BrowserTab) {
+  wait(500ms)
+  tab.click("Go home anyway")
+}
+
+pub fn go_home(tab: BrowserTab) {
+  is_asked = tokens_drawn(tab) == 0
+  tab.click("Go home")
+  if is_asked { confirm(tab) }
+}
+
 // Goes home, and reads the news before going on.
 pub fn end_winter(tab: BrowserTab) {
-  if not tab.is_disabled("Go home") { tab.click("Go home") }
+  if not tab.is_disabled("Go home") { go_home(tab) }
   wait(500ms)
   tab.click(css(".notice button"))
 }

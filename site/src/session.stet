@@ -29,7 +29,10 @@ live other_tabs = storage.watch(save_key, on.outside_change: @stored_best = read
 // The summer's plan that the player is looking at, and hasn't yet confirmed.
 pub var draft: Plan? = none
 
-// The game as it stands, once it has been on the screen for long enough to see its warning or news.
+// Whether the player is being asked if they mean to go home with nothing drawn.
+pub var is_asking = false
+
+// The game as it stands, once there has been time to see its warning, its news or that question.
 var settled: Journal? = none
 
 live saved = storage.slot(
@@ -63,7 +66,9 @@ pub live is_risk_unseen = @current.has_risky_draw() and @settled != @played
 // Whether it's a spring whose news the player hasn't yet had time to see.
 pub live is_news_unseen = @current.season == :spring and @settled != @played
 
-// The page runs this afresh whenever the game changes, or comes back into view.
+pub live is_question_unseen = @is_asking and @settled != @played
+
+// The page runs this afresh whenever the game changes, asks its question or comes back into view.
 pub fn settle() {
   @settled = none
   await sleep(time_to_see_notice)
@@ -154,8 +159,20 @@ pub fn buy(find: Find) {
 
 pub fn go_home() {
   draw_while_safe.stop()
+  if @current.season == :winter and @current.winter.forage.drawn.is_empty() {
+    @is_asking = true
+  } else {
+    play(:go_home)
+  }
+}
+
+pub fn confirm_going_home() {
+  if not @is_asking or @is_question_unseen { return }
+  @is_asking = false
   play(:go_home)
 }
+
+pub fn stay_out() { @is_asking = false }
 
 pub fn leave_spring() {
   if not @is_news_unseen { play(:leave_spring) }
@@ -163,5 +180,6 @@ pub fn leave_spring() {
 
 fn drop_intentions() {
   @draft = none
+  @is_asking = false
   draw_while_safe.stop()
 }

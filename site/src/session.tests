@@ -257,6 +257,24 @@ test "no tap or double click on a button ends a winter with nothing drawn" {
   }
 }
 
+test "a yes to going home is dropped if another tab has just moved" {
+  tab = open_game()
+  tab.click("Go home")
+  wait(1s)
+  save_unheard(tab, [:draw])
+  tab.click("Go home anyway")
+  expect saved_journal(tab).moves == [:draw] and tab.count(css("dialog")) == 0
+}
+
+test "a tab that's behind doesn't end a winter in which another has drawn nothing" {
+  tab = open_game()
+  helpers.draw(tab, 11)
+  ahead = copy fresh_winters()[1]
+  save_unheard(tab, ahead)
+  tab.click("Go home")
+  expect saved_journal(tab).moves == ahead
+}
+
 test "Play again doesn't give up a game that another tab has begun" {
   tab = open_game()
   resume(tab, idle_game())
@@ -416,7 +434,7 @@ fn reach_spring(tab: BrowserTab, moves: List<Move>, arrival: Arrival) {
   resume(tab, moves[..moves.size - 1])
   wait(1s)
   match arrival {
-    :by_hand => tab.press(if moves.last() == Move.draw { "d" } else { "h" })
+    :by_hand => if moves.last() == Move.draw { tab.press("d") } else { helpers.go_home(tab) }
     :by_run => panic("a run never ends a winter")
     :from_other_tab => save_heard(tab, moves)
     :by_reload => resume(tab, moves)
@@ -458,10 +476,10 @@ test "no click, tap or key leaves a spring early, then or later" {
 
 test "the news gets its time again when its tundra is played again" {
   tab = open_game()
-  tab.press("h")
+  for key in ["d", "h"] { tab.press(key) }
   wait(1s)
   start_again(tab)
-  for key in ["h", "n"] { tab.press(key) }
+  for key in ["d", "h", "n"] { tab.press(key) }
   expect heading(tab) == "Spring 1"
 }
 
@@ -548,6 +566,7 @@ test "no best is taken from a save that isn't well-formed" {
 type Beginning = button(Text) | new_tundra | same_tundra
 
 fn begin(tab: BrowserTab, beginning: Beginning) {
+  if beginning == :button("Go home") { return helpers.go_home(tab) }
   if beginning is :button(label) { return tab.click(label) }
   tab.click("New game")
   if beginning == :same_tundra {

@@ -1,6 +1,7 @@
 import test_tabs { wait }
 import ../helpers {
-  bag_counts, draw, heading, idle_through_game, idle_to_last_winter, open_game, open_summer, shown,
+  bag_counts, draw, go_home, heading, idle_through_game, idle_to_last_winter, open_game,
+  open_summer, shown,
 }
 
 with test_tabs
@@ -47,7 +48,7 @@ test "the best score is that of the best finished game" {
 test "a score is the best from its tenth spring on, and New game doesn't give it up" {
   tab = open_game()
   idle_to_last_winter(tab, "send")
-  tab.click("Go home")
+  go_home(tab)
   expect heading(tab) == "Spring 10" and shown(tab, ".score, .best") == "5 | 5"
   tab.click("New game")
   expect tab.is_visible("Start a new game") and not tab.screen().contains("gives up")

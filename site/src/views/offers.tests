@@ -1,7 +1,7 @@
 import test_tabs { BrowserTab, css, open_tab, wait }
 import ../helpers {
-  bag_counts, begin_winter, draw, end_winter, heading, moss, notice, offer, open_game, open_save,
-  open_spring, pick, shown, tokens_drawn, tray_labels,
+  bag_counts, begin_winter, confirm, draw, end_winter, heading, moss, notice, offer, open_game,
+  open_save, open_spring, pick, shown, tokens_drawn, tray_labels,
 }
 
 with test_tabs
@@ -135,6 +135,7 @@ test "a tundra makes the same nine offers whatever is chosen, and none in year 1
     if keys == "5" { tab.press("s") }
     wait(10s)
     tab.press(keys)
+    if keys == "h" { confirm(tab) }
     end_winter(tab)
     pick(tab, plan)
     begin_winter(tab)
