@@ -103,6 +103,53 @@ test "a risk can be taken once its warning has shown for half a second" {
   expect tokens_drawn(tab) == 9
 }
 
+fn hold(tab: BrowserTab, button: Str, input: Input) {
+  match input {
+    :mouse => {
+      tab.hover(button)
+      tab.pointer_down()
+    }
+    :finger => tab.finger_down(button, 20.0, 20.0)
+    :key(name) => {
+      tab.focus(button)
+      tab.key_down(name)
+    }
+  }
+}
+
+fn let_go(tab: BrowserTab, input: Input) {
+  match input {
+    :mouse => tab.pointer_up()
+    :finger => tab.finger_up()
+    :key(name) => tab.key_up(name)
+  }
+}
+
+test "a press on the dimmed Risk a draw or On to summer is ignored though it's held" {
+  set_time_limit(120s)
+  input = each(Input.mouse, :finger, :key("space"))
+  tab = open_game()
+  helpers.draw(tab, 8)
+  wait(100ms)
+  for (time, drawn) in [(500ms, 8), (0ms, 9)] {
+    hold(tab, "Risk a draw", input)
+    wait(time)
+    let_go(tab, input)
+    expect tokens_drawn(tab) == drawn
+  }
+
+  expect helpers.tray_labels(tab).last() == "Moss sprig"
+  helpers.draw(tab, 2)
+  tab.click("Go home")
+  wait(100ms)
+  for (time, season) in [(500ms, "Spring 1"), (0ms, "Summer 1")] {
+    hold(tab, "On to summer", input)
+    wait(time)
+    let_go(tab, input)
+    expect heading(tab) == season
+  }
+}
+
 test "a warning that another tab's draw brought up gets its time too" {
   first = open_game()
   helpers.draw(first, 7)
