@@ -521,6 +521,93 @@ test "no click, tap or key leaves a spring early, then or later" {
   expect saved_journal(tab).moves == moves
 }
 
+type Dimming = risk | spring(Int) | question | purchase
+
+// Brings up a dimmed button, and returns a target for it.
+fn dim_button(tab: BrowserTab, dimming: Dimming) -> Text {
+  match dimming {
+    :risk => reach_risk(tab, :by_hand)
+    :spring(which) => reach_spring(tab, springs()[which], :by_hand)
+    :question => tab.press("h")
+    :purchase => {
+      reach_risk(tab, :by_hand)
+      wait(1s)
+      tab.press("4")
+    }
+  }
+
+  [label] = tab.texts(css(".big[aria-disabled=true]")) else panic("just one button is dimmed")
+  label
+}
+
+test "a press that begins on any dimmed button does nothing, and the next press counts" {
+  set_time_limit(120s)
+  dimming = each(Dimming.risk, :purchase, :spring(0), :spring(1), :spring(2), :question)
+  input = each(Input.mouse, :finger, :key("space"), :key("enter"))
+  tab = open_game()
+  button = dim_button(tab, dimming)
+  before = saved_journal(tab).moves
+  wait(450ms)
+  hold(tab, button, input)
+  for _ in 0..2 {
+    wait(100ms)
+    if input is :key(name) { tab.key_repeat(name) }
+  }
+
+  expect tab.is_enabled(button)
+  let_go(tab, input)
+  expect saved_journal(tab).moves == before
+  hold(tab, button, input)
+  let_go(tab, input)
+  expect saved_journal(tab).moves.size == before.size + 1
+}
+
+// A run dims Draw as well, and leaves a risk under whatever is holding it.
+test "a press that begins during a run doesn't take the risk that ends it" {
+  set_time_limit(120s)
+  (input, draws) = (each(Input.mouse, :finger), each(2, 7))
+  tab = open_game()
+  tab.resize(1280, 800)
+  tab.press("s")
+  wait(time_between_draws * draws)
+  hold(tab, css(".moves .primary"), input)
+  wait(2s)
+  expect tab.is_enabled("Risk a draw")
+  let_go(tab, input)
+  expect tokens_drawn(tab) == 8
+}
+
+test "an early press stays ignored, and doesn't stop a later one of another kind" {
+  set_time_limit(120s)
+  (early, later) = each(
+    (Input.mouse, Input.key("space")),
+    (Input.mouse, Input.key("enter")),
+    (Input.key("space"), Input.mouse),
+    (Input.key("space"), Input.key("enter")),
+  )
+  tab = open_game()
+  reach_risk(tab, :by_hand)
+  hold(tab, "Risk a draw", early)
+  wait(500ms)
+  hold(tab, "Risk a draw", later)
+  let_go(tab, later)
+  expect tokens_drawn(tab) == 9
+  wait(500ms)
+  let_go(tab, early)
+  expect tokens_drawn(tab) == 9
+}
+
+test "two presses that both begin early are both ignored" {
+  set_time_limit(120s)
+  inputs = [Input.mouse, :key("space")]
+  tab = open_game()
+  reach_risk(tab, :by_hand)
+  for input in inputs { hold(tab, "Risk a draw", input) }
+  wait(500ms)
+  for input in inputs.reversed() { let_go(tab, input) }
+  expect tokens_drawn(tab) == 8
+}
+
 test "the news gets its time again when its tundra is played again" {
   tab = open_game()
   for key in ["d", "h"] { tab.press(key) }
