@@ -75,6 +75,8 @@ The page also keeps a player from moving blind:
   asks. The yes gets the same half second and doesn't start with the focus, so a double click, a
   double tap or a key that's struck twice can't give it. Cancel, Escape, a reload or a move in
   another tab drops the question. A saved game's moves are never asked about.
+- **A press that begins while its button is dimmed is ignored, however long it's held,** by mouse,
+  finger or key. That includes a press on Draw while "Draw while it's safe" is running.
 - An ignored press isn't carried out later, and doesn't make the wait longer. Safe draws, buying,
   going home after a draw and the summer's controls never wait.
 - A purchase stops "Draw while it's safe", and starts the half second over, for a warning or for the
@@ -173,6 +175,8 @@ Within those limits, these are proved:
   reload, a dialog or a hidden tab. So are a purchase's effects on a run and on both waits. Double
   clicks are also tried on "Go home" and "Begin winter". The controls of each season are tried with
   a key that's struck twice, and in a tab that's behind.
+- A press that's held past the half second, on each button that's dimmed, with a mouse, a finger,
+  Space and Enter.
 - That no shortcut or control ends a winter with nothing drawn, even if it's pressed twice, and what
   each answer to the question does.
 - That no control of the tenth spring or the result loses a score from the best, and when the result

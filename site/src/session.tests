@@ -570,7 +570,9 @@ test "a press that begins during a run doesn't take the risk that ends it" {
   tab.resize(1280, 800)
   tab.press("s")
   wait(time_between_draws * draws)
-  hold(tab, css(".moves .primary"), input)
+
+  // A test can't aim a finger at a disabled button, so this aims at its place in the row.
+  hold(tab, css(if input == :finger { ".moves" } else { ".moves .primary" }), input)
   wait(2s)
   expect tab.is_enabled("Risk a draw")
   let_go(tab, input)

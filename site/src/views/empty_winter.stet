@@ -2,6 +2,7 @@
 import widgets/dialog
 import ../session
 import ../winter { Winter }
+import ./waiting_button { WaitingButton }
 
 // A click outside doesn't close this, since it may be the second half of the one that opened it.
 pub view EmptyWinter(now: Winter) {
@@ -19,13 +20,13 @@ pub view EmptyWinter(now: Winter) {
     </p>
     // The yes is on the left, away from "Go home", and waits half a second in case it's still hit.
     <footer>
-      <button
+      <WaitingButton
         class="big"
-        aria-disabled={session.is_question_unseen}
-        on.click={session.confirm_going_home()}
+        is_waiting={session.is_question_unseen}
+        on.press={session.confirm_going_home()}
       >
         "Go home anyway"
-      </button>
+      </WaitingButton>
       <button class="big primary" on.click={session.stay_out()}>"Cancel"</button>
     </footer>
   </dialog.AlertDialog>

@@ -7,6 +7,7 @@ import ./notices { Notice, spring_notice, warning_notice }
 import ./offers { Offers }
 import ./tokens { TokenFace }
 import ./tray { Tray }
+import ./waiting_button { WaitingButton }
 
 pub view Foraging(current: Game) {
   live now = current.winter
@@ -28,17 +29,16 @@ pub view Foraging(current: Game) {
     <Gauges now={@now} is_winter={@is_winter}/>
     if current.has_offers() { <Offers current={current}/> }
     <NoticeBox notice={if @is_winter { warning_notice(@now) } else { spring_notice(@now) }}>
-      // This isn't where the other buttons are, so a hurried click can't skip the news. While the
-      // news is fresh it's only aria-disabled, so that it keeps the focus.
+      // This isn't where the other buttons are, so a hurried click can't skip the news.
       if not @is_winter {
-        <button
+        <WaitingButton
           class="big primary"
           autofocus
-          aria-disabled={session.is_news_unseen}
-          on.click={session.leave_spring()}
+          is_waiting={session.is_news_unseen}
+          on.press={session.leave_spring()}
         >
           if current.year() == years_in_game { "See the result" } else { "On to summer" }
-        </button>
+        </WaitingButton>
       }
     </NoticeBox>
     <Moves current={current}/>
@@ -50,16 +50,15 @@ view Moves(current: Game) {
   live is_running = session.draw_while_safe.running
 
   <div class="moves">
-    // While a warning is new this is only aria-disabled, so that it keeps the focus.
-    <button
+    <WaitingButton
       class="big primary"
       class.risky={@is_risky}
-      disabled={@is_running or not current.can_draw()}
-      aria-disabled={session.is_risk_unseen}
-      on.click={session.draw()}
+      is_disabled={@is_running or not current.can_draw()}
+      is_waiting={session.is_risk_unseen}
+      on.press={session.draw()}
     >
       if @is_risky { "Risk a draw" } else { "Draw" }
-    </button>
+    </WaitingButton>
     <button class="big" disabled={not current.has_free_draw()} on.click={session.draw_while_safe()}>
       "Draw while it's safe"
     </button>
