@@ -1,5 +1,5 @@
 import test_tabs { BrowserTab, css }
-import ../helpers { begin_winter, draw, open_game, open_summer, pick }
+import ../helpers { begin_winter, draw, end_winter, open_game, open_spring, open_summer, pick }
 
 test "the scene has the owls that are in the bag, those that are out, and the nests"
     with test_tabs {
@@ -7,6 +7,32 @@ test "the scene has the owls that are in the bag, those that are out, and the ne
   expect tab.count(css(".flying")) == 4
   draw(tab, 8)
   expect [".flying", ".landed", ".nest"].map(part => tab.count(css(part))) == [1, 2, 3]
+}
+
+// The young in each nest of the picture.
+fn broods(tab: BrowserTab) -> List<Int> {
+  List.filled_by(
+    tab.count(css(".nest")),
+    i => tab.count(css(":nth-child({i + 1} of .nest) ellipse")),
+  )
+}
+
+test "the spring has the winter's nests and their young, and new nests come in summer"
+    with test_tabs {
+  tab = open_spring(11)
+  expect broods(tab) == [9, 9, 9]
+  tab.press("4")
+  expect broods(tab) == [6, 6, 6]
+  end_winter(tab)
+  expect broods(tab) == [0, 0, 0, 0]
+}
+
+test "a colony that shrinks keeps its nests through the spring" with test_tabs {
+  (draws, young) = each((3, 2), (12, 0))
+  tab = open_game()
+  draw(tab, draws)
+  tab.press("h")
+  expect tab.is_visible("Spring 1") and broods(tab) == [young, young, young]
 }
 
 fn expect_whole_nests(tab: BrowserTab, count: Int) {
