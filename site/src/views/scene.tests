@@ -1,5 +1,10 @@
+import json
 import test_tabs { BrowserTab, css }
-import ../helpers { begin_winter, draw, end_winter, open_game, open_spring, open_summer, pick }
+import ../finds { Find }
+import ../journal { Journal, Move, Tundra }
+import ../helpers {
+  begin_winter, draw, end_winter, open_game, open_spring, open_summer, pick, shown,
+}
 
 test "the scene has the owls that are in the bag, those that are out, and the nests"
     with test_tabs {
@@ -33,6 +38,43 @@ test "a colony that shrinks keeps its nests through the spring" with test_tabs {
   draw(tab, draws)
   tab.press("h")
   expect tab.is_visible("Spring 1") and broods(tab) == [young, young, young]
+}
+
+fn numbers_in(tab: BrowserTab, selector: Str) -> List<Int> {
+  shown(tab, selector).words().list().filter_map(word => word.to_int())
+}
+
+// The picture has room for 18 nests, and 9 young in each.
+fn expect_picture_to_match_words(tab: BrowserTab, played: Journal) {
+  tab.store(:local, "lemming-year", "\{\"journal\":{json.encode(played)}}")
+  (nests, young) = match numbers_in(tab, ".turn header p") {
+    [colony, _] if played.replay().season == :summer => ((colony + 5) / 6, 0)
+    [_, nests, ..] => (nests, numbers_in(tab, ".turn .colony")[0] / nests - 2)
+    else => panic("the colony isn't described")
+  }
+
+  expect broods(tab) == List.filled(min(nests, 18), min(young, 9))
+}
+
+test "in any season of any game, the picture has the nests and young that the words give" (
+  tundra: Tundra,
+  years: [(u8, Find, Bool); 4],
+) with test_tabs {
+  set_time_limit(120s)
+  tab = open_game()
+  var played = Journal { tundra }
+  for (draws, find, breeds) in years {
+    for _ in 0..draws % 16 { played.add(:draw) }
+    for move in [
+      Move.go_home,
+      :buy(find),
+      :leave_spring,
+      :follow(if breeds { :breed } else { :dig }),
+    ] {
+      expect_picture_to_match_words(tab, played)
+      played.add(move)
+    }
+  }
 }
 
 fn expect_whole_nests(tab: BrowserTab, count: Int) {
