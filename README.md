@@ -63,6 +63,9 @@ Finds are bought with moss:
 - A game with no purchase has the same draws and score as it had before there were finds, and one
   with none in spring is as it was before the offers stayed open.
 
+In spring the picture has the winter's nests, each with its own young, and the new nests first appear
+in summer. It has room for 18 nests, and 9 young in each.
+
 The page also keeps a player from moving blind:
 
 - A risky draw is ignored until its warning has shown for half a second, whether it comes from a
@@ -184,6 +187,7 @@ Within those limits, these are proved:
 - The summer's estimate of next winter's moss, against every order of small bags with finds.
 - That the offers, the warning and the three buttons show together on a phone of 375 by 667, as do
   the offers, the news and its button, and that the title and the final table fit at 320 wide.
+- That the picture's nests and young agree with the words, in each season of generated games.
 - That both rows of nests show whole at 1280 by 800. A shorter window still crops the picture, to
   keep the buttons in sight.
 - That no control, figure or sentence is cut off at the side, with a browser font of 16 to 24 pixels

@@ -275,6 +275,14 @@ fn late_boom() -> Journal {
   played
 }
 
+test "a boom's spring fills the picture's 18 nests with 9 young each, and no more" {
+  boom = late_boom()
+  last_summer = boom.moves.find_last_where(move => move == :leave_spring) else panic("no summer")
+  played = Journal { ..boom, moves: copy boom.moves[..last_summer] }
+  tab = open_save("\{\"journal\":{json.encode(played)}}")
+  expect tab.count(css(".nest")) == 18 and tab.count(css(".nest ellipse")) == 18 * 9
+}
+
 test "on a phone the offers, the warning and the buttons show together, and stay where they are" {
   set_time_limit(120s)
   played = each(Journal { tundra: 2 }, late_boom())

@@ -156,7 +156,7 @@ test "a find can still be bought in spring, and all that shows the colony follow
   expect open_offers(tab) == 2 and tab.count(css(".offers.open")) == 1
   expect shown(tab, ".offers p") == "Buy one for 3 moss. The colony would then be 24."
   expect shown(tab, ".masthead dd") == "1 of 10 | 33 | 0 | 33"
-  expect tab.count(css(".nest")) == 6 and tab.count(css(".nest ellipse")) == 6 * 9
+  expect tab.count(css(".nest")) == 3 and tab.count(css(".nest ellipse")) == 3 * 9
 
   wait(1s)
   tab.double_click("Buy a root 1 moss, and 1 more per tunnel drawn")
@@ -166,7 +166,7 @@ test "a find can still be bought in spring, and all that shows the colony follow
     expect shown(tab, ".turn dd") == "2 of 3 | 0 | 6 (4 to break even) | 24 (+6)"
     expect notice(tab) == "The colony grows from 18 to 24 | 6 adults and 18 young see the spring."
     expect open_offers(tab) == 0 and shown(tab, ".offers p") == "A root joins next winter's bag."
-    expect tab.count(css(".nest")) == 4 and tab.count(css(".nest ellipse")) == 4 * 6
+    expect tab.count(css(".nest")) == 3 and tab.count(css(".nest ellipse")) == 3 * 6
     expect tab.name_of(css(".chart .lemmings")) == "Lemmings in each winter: 18 to 24"
     tab.reload()
   }

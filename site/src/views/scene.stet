@@ -85,7 +85,7 @@ view WinterLife(current: Game) {
       <g class="swoop"><StandingOwl/></g>
     </g>
   }
-  <Burrow nests={nests_for(current.colony())} tunnels={forage.packed.tunnels} pups={forage.fed()}/>
+  <Burrow nests={current.winter.nests()} tunnels={forage.packed.tunnels} pups={forage.fed()}/>
 }
 
 view SummerLife(current: Game, draft: Plan?) {

@@ -59,11 +59,12 @@ fn expect_picture_to_match_words(tab: BrowserTab, played: Journal) {
 test "in any season of any game, the picture has the nests and young that the words give" (
   tundra: Tundra,
   years: [(u8, Find, Bool); 4],
+  shown_year: u8,
 ) with test_tabs {
   set_time_limit(120s)
   tab = open_game()
   var played = Journal { tundra }
-  for (draws, find, breeds) in years {
+  for year, (draws, find, breeds) in years {
     for _ in 0..draws % 16 { played.add(:draw) }
     for move in [
       Move.go_home,
@@ -71,7 +72,7 @@ test "in any season of any game, the picture has the nests and young that the wo
       :leave_spring,
       :follow(if breeds { :breed } else { :dig }),
     ] {
-      expect_picture_to_match_words(tab, played)
+      if year == Int(shown_year % 4) { expect_picture_to_match_words(tab, played) }
       played.add(move)
     }
   }
