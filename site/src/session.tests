@@ -782,3 +782,32 @@ test "on a phone the message covers nothing but the picture, and no control move
   tab.press("d")
   expect tab.bounding_box(css(".turn")).y == turn.y
 }
+
+const unsaved_message = "Your game isn't being saved. Reloading will lose your latest moves."
+
+// The message has to be in the window, and clear of all that a player reads or presses to move.
+fn expect_unsaved_message(tab: BrowserTab, height: Int) {
+  expect tab.texts(role(:alert)) == [unsaved_message] and tab.count(css(".toast")) == 0
+  message = tab.bounding_box(role(:alert))
+  expect message.y >= 0.0 and message.y + message.height <= F64(height)
+  expect not tab.bounding_boxes(css(".masthead, .panel")).any(box => box.overlaps(message))
+}
+
+test "with full storage a phone says so after every draw, until one is saved" {
+  set_time_limit(120s)
+  tab = open_game()
+  tab.resize(375, 667)
+  buttons = tab.bounding_box(css(".moves"))
+  tab.set_storage_full(true)
+  for _ in 0..4 {
+    tab.press("d")
+    expect_unsaved_message(tab, 667)
+    expect tab.bounding_box(css(".moves")) == buttons
+  }
+
+  tab.set_storage_full(false)
+  tab.click("Draw")
+  expect not tab.is_visible(unsaved_message)
+  tab.reload()
+  expect tokens_drawn(tab) == 5
+}
