@@ -811,3 +811,62 @@ test "with full storage a phone says so after every draw, until one is saved" {
   tab.reload()
   expect tokens_drawn(tab) == 5
 }
+
+// Makes the nth kind of change that has to be saved, on a screen where it can be made.
+fn change_while_full(tab: BrowserTab, kind: Int) {
+  changes: List<(List<Move>, Text)> = [
+    ([], "Draw while it's safe"),
+    (openings[1], helpers.offer(1)),
+    (openings[0], "Go home"),
+    (openings[3], "On to summer"),
+    (openings[4], "Begin winter 2"),
+    (finished_games()[0], "See the result"),
+    (finished_games()[2], "Play again"),
+  ]
+  (moves, control) = changes[kind]
+  resume(tab, moves)
+  wait(1s)
+  tab.set_storage_full(true)
+  expect not tab.is_visible(unsaved_message)
+  tab.click(control)
+}
+
+test "any change that isn't saved brings the message, and only a save takes it away" {
+  set_time_limit(120s)
+  tab = open_game()
+  change_while_full(tab, each(0..7))
+  wait(5s)
+  expect tab.is_visible(unsaved_message)
+  start_again(tab)
+  tab.press("d")
+  tab.set_storage_full(false)
+  for cover in [Cover.other_tab, :dialog("How to play"), :dialog("New game")] {
+    look_away(tab, cover)
+  }
+
+  wait(10m)
+  expect tab.is_visible(unsaved_message)
+  tab.press("d")
+  expect not tab.is_visible(unsaved_message) and saved_journal(tab).moves == [:draw, :draw]
+}
+
+test "the message is clear of the controls on every screen, and in any shape of window" {
+  set_time_limit(120s)
+  tab = open_game()
+  change_while_full(tab, each(1, 2, 3, 5))
+  for (width, height) in [(320, 568), (375, 667), (667, 375), (1024, 768), (1280, 800)] {
+    tab.resize(width, height)
+    tab.scroll_by(css(".turn"), 0.0, -5000.0)
+    expect_unsaved_message(tab, height)
+  }
+}
+
+test "a game that can't be saved over a damaged one brings the message too" {
+  tab = open_save(damaged_save)
+  tab.set_storage_full(true)
+  begin(tab, each(Beginning.button("Draw"), :new_tundra, :same_tundra))
+  expect tab.texts(role(:alert)) == [unsaved_message]
+  tab.set_storage_full(false)
+  begin(tab, each(Beginning.button("Draw"), :same_tundra))
+  expect tab.count(role(:alert)) == 0
+}
