@@ -91,6 +91,12 @@ The page also keeps a player from moving blind:
   new game, if the other tab's is still under way. A new game keeps the best score, whichever tab
   made it.
 
+Whenever the latest save has failed, the page says "Your game isn't being saved. Reloading will lose
+your latest moves." That stays until a save succeeds, on the result too, and each move tries again.
+It lies over the picture, so it covers no control and no warning, and it's out of sight once the page
+is scrolled well past that. Meanwhile the tab keeps its own game and doesn't follow other tabs, so
+its next save replaces theirs.
+
 If a save is damaged:
 
 - One that can't be read gives a fresh game, and "Your saved game couldn't be read, so this is a new
@@ -196,6 +202,7 @@ Within those limits, these are proved:
 - That the chart's axis exceeds a peak of 40 to 500,000 by a quarter at most.
 - The rules above for a damaged save, at loading and while the page is open, and where the message
   lies on three sizes of phone.
+- The message about a failed save, after each kind of change, and where it lies in five windows.
 - Saving, reloading, two tabs, full storage, the keys, an interrupted run of draws, fitting a phone,
   and that nothing panics.
 
@@ -216,5 +223,6 @@ stayed open skips a purchase that was made in spring. `session` has the state, a
 The page uses Stet's look, icons, dialogs, toasts, shortcuts and data table, whose rows are cards on
 a phone. The chart is drawn by hand, since there's no part for one. Tooltips are left out so that
 every rule can be read on a touch screen, and tabs because the summer's plans are a choice, which
-radio buttons suit. The message about a damaged save is the look's alert and not a toast, which
-would cover a phone's buttons.
+radio buttons suit. The messages about a damaged or failed save are the look's alert, and not a toast
+or the storage's own notice, which would cover a phone's buttons. The question about going home is an
+`AlertDialog` and not `dialog.confirm`, whose yes can't be made to wait.

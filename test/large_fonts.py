@@ -78,6 +78,17 @@ def nothing_is_cut_off(tab, fonts):
     assert not faults, "\n".join(f"{fault} ({', '.join(at[:4])})" for fault, at in faults.items())
 
 
+def a_failed_save_covers_nothing(tab):
+    tab.set_font(24)
+    tab.resize(375, 667)
+    tab.open_save(save_of([]))
+    tab.evaluate("Storage.prototype.setItem = () => { throw new DOMException('Storage is full') }")
+    tab.click("Draw")
+    assert tab.text("[role=alert]").startswith("Your game isn't being saved.")
+    assert tab.evaluate(CUT_OFF) == []
+    tab.load()  # This brings the storage back.
+
+
 def go_home_can_be_clicked(tab):
     for font, widths in [(24, [375, 620, 1024, 1093, 1280]), (20, [620, 1024, 1093])]:
         tab.set_font(font)
@@ -93,4 +104,5 @@ def go_home_can_be_clicked(tab):
 
 with open_site() as tab:
     nothing_is_cut_off(tab, [int(font) for font in sys.argv[1:]] or [16, 24])
+    a_failed_save_covers_nothing(tab)
     go_home_can_be_clicked(tab)

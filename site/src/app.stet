@@ -59,12 +59,7 @@ view Page() {
 view Playing(current: Game, draft: Plan?) {
   <main>
     <div class="board">
-      <Scene current={current} draft={draft}/>
-      if session.has_lost_game {
-        <p class="alert warning" role="alert">
-          "Your saved game couldn't be read, so this is a new one."
-        </p>
-      }
+      <Picture current={current} draft={draft}/>
       if current.season == :summer {
         <Planning current={current} draft={draft}/>
       } else {
@@ -77,10 +72,26 @@ view Playing(current: Game, draft: Plan?) {
 
 view Finished(current: Game) {
   <main class="finished">
-    <div class="board"><Scene current={current} draft={none}/></div>
+    <div class="board"><Picture current={current} draft={none}/></div>
     <Ending current={current}/>
     <div class="history"><Cycles current={current}/><Ledger current={current}/></div>
   </main>
+}
+
+// The scene, and over it any message about the save.
+view Picture(current: Game, draft: Plan?) {
+  <div class="picture">
+    <Scene current={current} draft={draft}/>
+    if session.is_unsaved {
+      <p class="alert warning" role="alert">
+        "Your game isn't being saved. Reloading will lose your latest moves."
+      </p>
+    } else if session.has_lost_game {
+      <p class="alert warning" role="alert">
+        "Your saved game couldn't be read, so this is a new one."
+      </p>
+    }
+  </div>
 }
 
 view Facts(current: Game, draft: Plan?) {

@@ -35,9 +35,13 @@ pub var is_asking = false
 // The game as it stands, once there has been time to see its warning, its news or that question.
 var settled: Journal? = none
 
+// Whether a new game couldn't be written over a damaged save, which the slot doesn't hear of.
+var has_start_failed = false
+
 live saved = storage.slot(
   save_key,
   Saved { journal: Journal { tundra: @first_tundra } },
+  shows_notice: false,
   on.outside_change: drop_intentions(),
 )
 
@@ -59,6 +63,9 @@ pub live is_new_best = @best > @best_to_beat
 // Whether this game stands in for one that couldn't be read. A tab that had read the save before it
 // was damaged still has that game, and plays on.
 pub live has_lost_game = @saved.is_unreadable and @saved.found is none
+
+// Whether the latest save failed. Any that succeeds also replaces a damaged one.
+pub live is_unsaved = @saved.has_failed or (@has_start_failed and @saved.is_unreadable)
 
 // Whether the next draw is a risk that the player hasn't yet had time to see.
 pub live is_risk_unseen = @current.has_risky_draw() and @settled != @played
@@ -115,7 +122,7 @@ pub fn start(chosen: Tundra?) -> ignorable Bool {
 
   // The slot only writes what has changed, and a new game may be just like the one that stood in.
   if @saved.is_unreadable and not @saved.has_failed {
-    _ = Storage.set(:local, save_key, json.encode(@saved.value))
+    @has_start_failed = not Storage.set(:local, save_key, json.encode(@saved.value))
   }
 
   has_started

@@ -1,4 +1,4 @@
-import test_tabs { BrowserTab, css, open_tab, role, wait }
+import test_tabs { BrowserTab, css, open_blank_tab, open_tab, role, wait }
 import ./commands
 import ./helpers { heading, open_game, open_save, shown, tokens_drawn }
 
@@ -838,7 +838,7 @@ test "any change that isn't saved brings the message, and only a save takes it a
   wait(5s)
   expect tab.is_visible(unsaved_message)
   start_again(tab)
-  tab.press("d")
+  helpers.draw(tab, 2)
   tab.set_storage_full(false)
   for cover in [Cover.other_tab, :dialog("How to play"), :dialog("New game")] {
     look_away(tab, cover)
@@ -847,7 +847,7 @@ test "any change that isn't saved brings the message, and only a save takes it a
   wait(10m)
   expect tab.is_visible(unsaved_message)
   tab.press("d")
-  expect not tab.is_visible(unsaved_message) and saved_journal(tab).moves == [:draw, :draw]
+  expect not tab.is_visible(unsaved_message) and saved_journal(tab).moves.size == 3
 }
 
 test "the message is clear of the controls on every screen, and in any shape of window" {
@@ -858,6 +858,23 @@ test "the message is clear of the controls on every screen, and in any shape of 
     tab.resize(width, height)
     tab.scroll_by(css(".turn"), 0.0, -5000.0)
     expect_unsaved_message(tab, height)
+  }
+}
+
+test "the message stays in sight on a touch phone, though the summer scrolls the page" {
+  set_time_limit(120s)
+  tab = open_blank_tab()
+  tab.add_touch_screen()
+  tab.resize(375, 667)
+  tab.visit("/")
+  resume(tab, openings[3])
+  tab.set_storage_full(true)
+  for key in ["n", "2", "n", "d"] {
+    wait(1s)
+    tab.press(key)
+    message = tab.bounding_box(role(:alert))
+    expect message.y >= 0.0
+    expect not tab.bounding_boxes(css("button, label, .notice")).any(box => box.overlaps(message))
   }
 }
 
