@@ -1,6 +1,7 @@
 import test_tabs { BrowserTab, css, open_tab, wait }
 import ../helpers {
-  bag_counts, begin_winter, draw, end_winter, heading, notice, open_game, pick, shown, tray_labels,
+  bag_counts, begin_winter, draw, end_winter, heading, notice, open_game, pick, read_out, shown,
+  tray_labels,
 }
 
 with test_tabs
@@ -34,6 +35,19 @@ test "the tray strikes out a tunnel and the owl that came after it" {
   labels =
     [1, 4, 6, 7, 8].filter_map(n => tab.attribute(css(".tray li:nth-child({n})"), "aria-label"))
   expect labels == ["Owl", "Moss cushion", "Used tunnel", "Canceled owl", "Owl"]
+}
+
+test "each draw's token and the moss that's held are read out, and so is the warning" {
+  tab = open_game()
+  for said in [
+    "Draw 1: Owl. You hold 0 moss.",
+    "Draw 2: Moss sprig. You hold 1 moss.",
+    "Draw 3: Moss sprig. You hold 2 moss.",
+  ] {
+    draw(tab, 1)
+    expect read_out(tab).has(said)
+    expect read_out(tab).any(text => text.starts_with("The next draw is safe"))
+  }
 }
 
 test "going home keeps the young" {
