@@ -4,7 +4,8 @@ import json
 import test_tabs { BrowserTab, css, wait }
 import ./finds { pair_for }
 import ./helpers {
-  bag_counts, begin_winter, draw, end_winter, idle_through_game, open_game, open_save, pick, shown,
+  bag_counts, begin_winter, draw, end_winter, idle_through_game, open_game, open_save, pick,
+  read_out, shown,
 }
 import ./journal { Journal }
 
@@ -51,6 +52,7 @@ fn Tally.spring(self) -> Int {
 }
 
 fn Tally.draw_and_count(edit self, tab: BrowserTab) {
+  said_before = read_out(tab)
   draw(tab, 1)
   label = tab.attribute(css(".tray li:last-child"), "aria-label") else panic("nothing was drawn")
   (kind, held) = (kind_in(label), @moss)
@@ -73,6 +75,16 @@ fn Tally.draw_and_count(edit self, tab: BrowserTab) {
     expect label.ends_with(", {@moss - held} moss")
       and shown(tab, ".tray li:last-child b") == "+{@moss - held}"
   }
+
+  // A screen reader only speaks when a text that was already there changes.
+  said = read_out(tab)
+  kept = if @out == 3 { @stored } else { @moss }
+  expect said.size == said_before.size
+  expect said.any(
+    text => not said_before.has(text)
+      and text.lower_ascii().contains(token_names[kind])
+      and text.contains("You hold {kept} moss")
+  )
 }
 
 // `preview` is what the offers should say before the colony that the purchase would leave.
