@@ -66,6 +66,9 @@ Finds are bought with moss:
 In spring the picture has the winter's nests, each with its own young, and the new nests first appear
 in summer. It has room for 18 nests, and 9 young in each.
 
+A screen reader is given each draw's number, its token and the moss now held, as well as the warning.
+After a disaster that's the stored moss, and it's told how much was lost.
+
 The page also keeps a player from moving blind:
 
 - A risky draw is ignored until its warning has shown for half a second, whether it comes from a
@@ -194,6 +197,8 @@ Within those limits, these are proved:
 - That the offers, the warning and the three buttons show together on a phone of 375 by 667, as do
   the offers, the news and its button, and that the title and the final table fit at 320 wide.
 - That the picture's nests and young agree with the words, in each season of generated games.
+- That each draw of the nine whole games changes a text that's marked to be read out, and what that
+  says. No real screen reader has been tried.
 - That both rows of nests show whole at 1280 by 800. A shorter window still crops the picture, to
   keep the buttons in sight.
 - That no control, figure or sentence is cut off at the side, with a browser font of 16 to 24 pixels

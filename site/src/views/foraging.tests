@@ -50,6 +50,18 @@ test "each draw's token and the moss that's held are read out, and so is the war
   }
 }
 
+test "each draw of a run is read out, and a disaster's says what was lost" {
+  tab = open_game()
+  tab.press("s")
+  for number in 1..=8 {
+    expect shown(tab, ".tray [role=status]").starts_with("Draw {number}: ")
+    wait(220ms)
+  }
+
+  draw(tab, 4)
+  expect read_out(tab).has("Draw 12: Owl. You hold 0 moss, and have lost 9.")
+}
+
 test "going home keeps the young" {
   tab = open_game()
   draw(tab, 11)

@@ -39,6 +39,13 @@ fn label_of(token: Token, gain: Int, is_spent: Bool, is_returned: Bool) -> Text 
   }
 }
 
+// This has the draw's number, since a screen reader is silent unless the words change.
+fn latest_draw(forage: Forage) -> Text {
+  token = forage.drawn.last() else return ""
+  loss = if forage.lost() > 0 { ", and have lost {forage.lost()}" } else { "" }
+  "Draw {forage.drawn.size}: {title_of(token)}. You hold {forage.fed()} moss{loss}."
+}
+
 pub view Tray(forage: Forage) {
   live spent = spent_positions(forage.drawn)
   live returned = returned_positions(forage.drawn)
@@ -65,6 +72,7 @@ pub view Tray(forage: Forage) {
         }
       </ol>
     }
+    <p class="sr-only" role="status">{latest_draw(forage)}</p>
   </div>
 }
 
