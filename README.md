@@ -5,9 +5,10 @@ every good season breeds more owls into your bag a year later. It ends with a sc
 the cycles that your choices made.
 
 Draw tokens in winter, spend some moss on a find if it's worth it, and go home before the third owl.
-In summer, choose one plan. "How to play" has the rules and the keys. The browser keeps the game and
-your best score. Each game has a *tundra number*, which a friend can enter under "New game" to get
-the same offers, and the same draws for the same choices.
+In summer, choose one plan. "How to play" has the rules and the keys. The letter keys need a Latin
+keyboard layout. The browser keeps the game and your best score. Each game has a *tundra number*,
+which a friend can enter under "New game" to get the same offers, and the same draws for the same
+choices.
 
 It's written in Stet, whose pages are experimental. This one has only been tried in Chromium.
 
@@ -224,6 +225,7 @@ the proofs that compare moves are in `warning_proofs` and `purchase_proofs`. `jo
 game from its seed and its moves, so a change to a rule also changes any game that's saved. A
 version from before the finds can't read a save that has a purchase, and one from before the offers
 stayed open skips a purchase that was made in spring. `session` has the state, and views/ draws it.
+The script in test/ drives Chromium itself, since a page test can't change the browser's font.
 
 The page uses Stet's look, icons, dialogs, toasts, shortcuts and data table, whose rows are cards on
 a phone. The chart is drawn by hand, since there's no part for one. Tooltips are left out so that
