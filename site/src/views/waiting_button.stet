@@ -12,14 +12,14 @@ pub view WaitingButton(
   var is_pointer_early = false
   var is_space_early = false
 
-  // Enter clicks as it goes down, and Space as it comes up. A repeat would begin a press of its
-  // own.
+  // Enter clicks as it goes down, and Space as it comes up. A repeat would count as a new press.
   fn hear_key(event: KeyEvent) {
     if event.key is not " " | "Enter" { return }
     if event.key == " " and not event.repeat { @is_space_early = is_waiting }
     if is_waiting or event.repeat { event.prevent_default() }
   }
 
+  // A key's click, or a screen reader's, has no count.
   fn hear_click(event: PointerEvent) {
     is_from_pointer = event.click_count > 0
     if is_from_pointer and replace(edit @is_pointer_early, false) { return }
