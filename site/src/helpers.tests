@@ -76,13 +76,27 @@ pub fn pick(tab: BrowserTab, plan: Str) { tab.click(css(".plan.{plan} input")) }
 
 pub fn begin_winter(tab: BrowserTab) { tab.click(css("button.begin")) }
 
+// Ends the winter as it stands, follows this plan and begins the next winter.
+pub fn finish_year(tab: BrowserTab, plan: Str) {
+  end_winter(tab)
+  pick(tab, plan)
+  begin_winter(tab)
+}
+
+// Opens this year's summer of a colony that bred to 66 in its first, and has since drawn nothing
+// and dug.
+pub fn open_summer_after_boom(year: Int) -> BrowserTab {
+  tab = open_game()
+  draw(tab, 11)
+  finish_year(tab, "breed")
+  for _ in 2..year { finish_year(tab, "dig") }
+  end_winter(tab)
+  tab
+}
+
 // Plays from the first winter to the tenth, without a draw. The first summer has the given plan.
 pub fn idle_to_last_winter(tab: BrowserTab, first_plan: Str) {
-  for year in 1..=9 {
-    end_winter(tab)
-    pick(tab, if year == 1 { first_plan } else { "dig" })
-    begin_winter(tab)
-  }
+  for year in 1..=9 { finish_year(tab, if year == 1 { first_plan } else { "dig" }) }
 }
 
 pub fn idle_through_game(tab: BrowserTab, first_plan: Str) {

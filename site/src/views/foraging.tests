@@ -1,7 +1,7 @@
 import test_tabs { BrowserTab, css, open_tab, wait }
 import ../helpers {
-  bag_counts, begin_winter, draw, end_winter, heading, notice, open_game, pick, read_out, shown,
-  tray_labels,
+  bag_counts, begin_winter, draw, end_winter, finish_year, heading, moss, notice, open_game, pick,
+  read_out, shown, tokens_drawn, tray_labels,
 }
 
 with test_tabs
@@ -112,6 +112,21 @@ test "the player is told when there's nothing left to draw for" {
   expect not notice(tab).contains("no moss left")
   draw(tab, 1)
   expect notice(tab).contains("no moss left")
+}
+
+test "once the bag is empty, the player can only go home" {
+  tab = open_game()
+  for _ in 0..2 { finish_year(tab, "dig") }
+  draw(tab, 20)
+  expect tab.is_visible("0 tokens") and moss(tab) == "16"
+  expect shown(tab, ".turn .colony") == "18 (+16)"
+  expect notice(tab)
+    == "All clear | 1 owl out, 0 unused tunnels. Too few owls are left for a disaster. "
+      + "There's no moss left, so go home."
+  expect tab.is_disabled("Draw") and tab.is_disabled("Draw while it's safe")
+  expect tab.is_enabled("Go home")
+  tab.press("d")
+  expect heading(tab) == "Winter 3" and tokens_drawn(tab) == 20
 }
 
 test "a reload doesn't take back a disaster" {

@@ -1,6 +1,7 @@
 import test_tabs { css, open_tab, wait }
 import ../helpers {
-  bag_counts, begin_winter, end_winter, heading, open_game, open_summer, pick, shown,
+  bag_counts, begin_winter, end_winter, heading, open_game, open_summer, open_summer_after_boom,
+  pick, shown,
 }
 
 with test_tabs
@@ -47,6 +48,27 @@ test "last summer's plan isn't carried over, and the last pair can't be sent awa
   begin_winter(tab)
   end_winter(tab)
   expect tab.is_disabled("Begin winter 3") and tab.is_disabled(css(".plan.send input"))
+}
+
+test "a colony that has dwindled can send all but a pair, and then nobody" {
+  tab = open_summer_after_boom(4)
+  expect shown(tab, ".plan.send b") == "4 → 2 lemmings"
+  pick(tab, "dig")
+  begin_winter(tab)
+  end_winter(tab)
+  expect shown(tab, ".plan.send b") == "The last pair has to stay"
+  tab.press("3")
+  expect tab.is_disabled("Begin winter 6")
+}
+
+test "breeding warns of more owls, unless they would come too late" {
+  (year, advice) = each(
+    (5, "More nests make more of every moss, and draw more owls a year later."),
+    (9, "It's the last winter, so the owls that this draws will come too late."),
+  )
+  tab = open_summer_after_boom(year)
+  pick(tab, "breed")
+  expect shown(tab, ".details") == advice
 }
 
 test "a plan that's half chosen is dropped when another tab plays on" {

@@ -1,5 +1,6 @@
 import json
 import test_tabs { BrowserTab, css }
+import ../bag { Token }
 import ../finds { Find }
 import ../journal { Journal, Move, Tundra }
 import ../helpers {
@@ -38,6 +39,34 @@ test "a colony that shrinks keeps its nests through the spring" with test_tabs {
   draw(tab, draws)
   tab.press("h")
   expect tab.is_visible("Spring 1") and broods(tab) == [young, young, young]
+}
+
+fn walkers_and_nests(tab: BrowserTab) -> (Int, Int) {
+  (tab.count(css(".hop")), tab.count(css(".nest")))
+}
+
+test "the summer has a walker for every three that would leave, and nests for the rest"
+    with test_tabs {
+  tab = open_summer()
+  pick(tab, "send")
+  expect tab.value("Lemmings to send away") == "17" and walkers_and_nests(tab) == (6, 3)
+  tab.type("Lemmings to send away", "1")
+  expect walkers_and_nests(tab) == (1, 6)
+  tab.type("Lemmings to send away", "31")
+  expect walkers_and_nests(tab) == (11, 1)
+  pick(tab, "dig")
+  expect walkers_and_nests(tab) == (0, 6)
+}
+
+test "a disaster's spring has its own sky, and the bag's list dims what has run out"
+    with test_tabs {
+  is_disaster = each(false, true)
+  tab = open_game()
+  draw(tab, 11)
+  if is_disaster { draw(tab, 1) } else { tab.click("Go home") }
+  expect tab.count(css(".scene.spring")) == 1 and tab.count(css(".struck")) == Int(is_disaster)
+  dimmed = Token.all.filter(token => tab.count(css(".bag .gone.{token.name}")) == 1)
+  expect dimmed == if is_disaster { [:tunnel, :owl] } else { [:tunnel] }
 }
 
 fn numbers_in(tab: BrowserTab, selector: Str) -> List<Int> {
