@@ -82,11 +82,11 @@ view Finished(current: Game) {
 view Picture(current: Game, draft: Plan?) {
   <div class="picture">
     <Scene current={current} draft={draft}/>
-    if session.is_unsaved {
+    if session.saved.has_failed {
       <p class="alert warning" role="alert">
         "Your game isn't being saved. Reloading will lose your latest moves."
       </p>
-    } else if session.has_lost_game {
+    } else if session.saved.has_lost_game {
       <p class="alert warning" role="alert">
         "Your saved game couldn't be read, so this is a new one."
       </p>

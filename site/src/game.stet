@@ -75,6 +75,14 @@ pub fn Game.score(self) -> Int {
   @sent_away() + @colony()
 }
 
+// The best of this game and the earlier ones. Only a finished game counts.
+pub fn best_score(latest: Game, earlier_best: Size) -> Size {
+  spec winters_ended = latest.past.size + if latest.season == :winter { 0 } else { 1 }
+  claim result == if winters_ended == 10 { max(latest.score(), earlier_best) } else { earlier_best }
+
+  if latest.is_finished() { max(latest.score(), earlier_best) } else { earlier_best }
+}
+
 // These were settled by this autumn's count, so nothing that the player does now can change them.
 pub fn Game.next_owls(self) -> Size { owls_after(@winter.colony) }
 

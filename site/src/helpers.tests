@@ -96,7 +96,9 @@ pub fn open_summer_after_boom(year: Int) -> BrowserTab {
 
 // Plays from the first winter to the tenth, without a draw. The first summer has the given plan.
 pub fn idle_to_last_winter(tab: BrowserTab, first_plan: Str) {
-  for year in 1..=9 { finish_year(tab, if year == 1 { first_plan } else { "dig" }) }
+  for year in 1..=9 {
+    finish_year(tab, if year == 1 { first_plan } else { "dig" })
+  }
 }
 
 pub fn idle_through_game(tab: BrowserTab, first_plan: Str) {
