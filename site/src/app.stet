@@ -17,6 +17,7 @@ import ./views/new_game { NewGame }
 import ./views/owl_forecast { OwlForecast }
 import ./views/planning { Planning }
 import ./views/scene { Scene }
+import ./waits
 
 view Page() {
   var is_starting = false
@@ -25,9 +26,13 @@ view Page() {
 
   // The time to see a warning or the news starts over if a dialog or another tab has been in front.
   task time_notice {
-    restart on session.played, session.is_asking, @is_starting, @shows_help, tab.visible
+    restart on session.played,
+      session.is_confirming_empty_winter,
+      @is_starting,
+      @shows_help,
+      tab.visible
 
-    await session.settle()
+    await waits.start_over(session.played)
   }
 
   fn hear(event: KeyEvent) {
@@ -49,7 +54,7 @@ view Page() {
     } else {
       <Playing current={session.current} draft={session.draft}/>
     }
-    if session.is_asking { <EmptyWinter now={session.current.winter}/> }
+    if session.is_confirming_empty_winter { <EmptyWinter now={session.current.winter}/> }
     if @is_starting { <NewGame on.close={@is_starting = false}/> }
     if @shows_help { <Help on.close={@shows_help = false}/> }
     <toasts.ToastList/>

@@ -1,14 +1,12 @@
 // The game that's being played, and what the player can do to it.
 import ./finds { Find, pair_for }
 import ./game { best_score }
-import ./journal { Journal, Tundra, last_tundra }
+import ./journal { Tundra, last_tundra }
 import ./save { saved_game }
 import ./summer { Plan }
+import ./waits
 
 const time_between_draws = 220ms
-
-// This outlasts a double click, a double tap or a key that's struck twice.
-const time_to_see_notice = 500ms
 
 var first_tundra = random_tundra()
 
@@ -16,10 +14,7 @@ var first_tundra = random_tundra()
 pub var draft: Plan? = none
 
 // Whether the player is being asked if they mean to go home with nothing drawn.
-pub var is_asking = false
-
-// The game as it stands, once there has been time to see its warning, its news or that question.
-var settled: Journal? = none
+pub var is_confirming_empty_winter = false
 
 pub live saved = saved_game(@first_tundra, on.outside_change: drop_intentions())
 pub live played = @saved.journal
@@ -38,20 +33,10 @@ pub live is_under_way = @played.is_under_way()
 pub live best = best_score(@current, @saved.earlier_best)
 pub live is_new_best = @best > @saved.earlier_best
 
-// Whether the next draw is a risk that the player hasn't yet had time to see.
-pub live is_risk_unseen = @current.has_risky_draw() and @settled != @played
-
-// Whether it's a spring whose news the player hasn't yet had time to see.
-pub live is_news_unseen = @current.season == :spring and @settled != @played
-
-pub live is_question_unseen = @is_asking and @settled != @played
-
-// The page runs this afresh whenever the game changes, asks its question or comes back into view.
-pub fn settle() {
-  @settled = none
-  await sleep(time_to_see_notice)
-  @settled = @played
-}
+// Whether the player hasn't yet had time to see what's on show. Leaving a spring, going home with
+// nothing drawn and taking a risk all wait for that.
+pub live is_unseen = not waits.has_been_seen(@played)
+pub live is_risk_unseen = @current.has_risky_draw() and @is_unseen
 
 fn random_tundra() -> Tundra { 1 + Random.below(last_tundra) }
 
@@ -94,26 +79,26 @@ pub fn buy(find: Find) {
 pub fn go_home() {
   draw_while_safe.stop()
   if @current.season == :winter and @current.winter.forage.drawn.is_empty() {
-    @is_asking = true
+    @is_confirming_empty_winter = true
   } else {
     @saved.add(:go_home)
   }
 }
 
 pub fn confirm_going_home() {
-  if not @is_asking or @is_question_unseen { return }
-  @is_asking = false
+  if not @is_confirming_empty_winter or @is_unseen { return }
+  @is_confirming_empty_winter = false
   @saved.add(:go_home)
 }
 
-pub fn stay_out() { @is_asking = false }
+pub fn stay_out() { @is_confirming_empty_winter = false }
 
 pub fn leave_spring() {
-  if not @is_news_unseen { @saved.add(:leave_spring) }
+  if not @is_unseen { @saved.add(:leave_spring) }
 }
 
 fn drop_intentions() {
   @draft = none
-  @is_asking = false
+  @is_confirming_empty_winter = false
   draw_while_safe.stop()
 }

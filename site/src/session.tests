@@ -2,7 +2,7 @@ import json
 import test_tabs { BrowserTab, css, open_blank_tab, open_tab, role, wait }
 import ./commands
 import ./helpers { heading, open_game, open_save, shown, tokens_drawn }
-import ./journal { Move }
+import ./journal { Journal, Move }
 import ./save { Saved }
 
 with test_tabs

@@ -22,7 +22,7 @@ pub view EmptyWinter(now: Winter) {
     <footer>
       <WaitingButton
         class="big"
-        is_waiting={session.is_question_unseen}
+        is_waiting={session.is_unseen}
         on.press={session.confirm_going_home()}
       >
         "Go home anyway"

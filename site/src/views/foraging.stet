@@ -34,7 +34,7 @@ pub view Foraging(current: Game) {
         <WaitingButton
           class="big primary"
           autofocus
-          is_waiting={session.is_news_unseen}
+          is_waiting={session.is_unseen}
           on.press={session.leave_spring()}
         >
           if current.year() == years_in_game { "See the result" } else { "On to summer" }
