@@ -1,13 +1,12 @@
 // Whole games, played through the page. A scorekeeper follows along from the tokens in the tray,
 // with sums of its own that share no code with the rules, and checks what the page says.
-import json
 import test_tabs { BrowserTab, css, wait }
 import ./finds { pair_for }
 import ./helpers {
-  bag_counts, begin_winter, draw, end_winter, idle_through_game, open_game, open_save, pick,
-  read_out, shown,
+  bag_counts, begin_winter, draw, end_winter, idle_through_game, open_game, pick, read_out, shown,
 }
 import ./journal { Journal }
+import ./save_helpers { open_save, save_text, store_save }
 
 with test_tabs
 
@@ -247,7 +246,7 @@ test "the bag and the forecast list every owl, when there are more than the scen
   last_year = played.replay().past.last() else panic("no year was played")
   owls = 4 + last_year.winter.colony / 10
   tab = open_game()
-  tab.store(:local, "lemming-year", "\{\"journal\":{json.encode(played)}}")
+  store_save(tab, save_text(played))
   expect tab.count(css(".flying")) < owls
   expect shown(tab, ".bag .owl b") == "{owls}"
   expect shown(tab, ".forecast b") == "{owls} owls | The end"
@@ -291,7 +290,7 @@ test "a boom's spring fills the picture's 18 nests with 9 young each, and no mor
   boom = late_boom()
   last_summer = boom.moves.find_last_where(move => move == :leave_spring) else panic("no summer")
   played = Journal { ..boom, moves: copy boom.moves[..last_summer] }
-  tab = open_save("\{\"journal\":{json.encode(played)}}")
+  tab = open_save(save_text(played))
   expect tab.count(css(".nest")) == 18 and tab.count(css(".nest ellipse")) == 18 * 9
 }
 
@@ -300,7 +299,7 @@ test "on a phone the offers, the warning and the buttons show together, and stay
   played = each(Journal { tundra: 2 }, late_boom())
   tab = open_game()
   tab.resize(375, 667)
-  tab.store(:local, "lemming-year", "\{\"journal\":{json.encode(played)}}")
+  store_save(tab, save_text(played))
   tab.reload()
   parts = [".offers", ".notice", ".moves"]
   places = parts.map(part => tab.bounding_box(css(part)))
@@ -322,7 +321,7 @@ test "on a phone the offers, the news and its button show together, and stay whe
   while played.replay().has_free_draw() { played.add(:draw) }
   tab = open_game()
   tab.resize(375, 667)
-  tab.store(:local, "lemming-year", "\{\"journal\":{json.encode(played)},\"earlier_best\":2500}")
+  store_save(tab, save_text(played, earlier_best: 2500))
   tab.reload()
   tab.click("Go home")
   parts = [".offers", ".notice", ".notice button"]
@@ -341,7 +340,7 @@ test "a purchase in spring doesn't move the offers, even on the narrowest phone"
   var played = late_boom()
   while played.replay().has_free_draw() { played.add(:draw) }
   played.add(:go_home)
-  tab = open_save("\{\"journal\":{json.encode(played)}}")
+  tab = open_save(save_text(played))
   tab.resize(each(320, 340), 667)
   before = tab.bounding_boxes(css(".offer"))
   tab.press("4")

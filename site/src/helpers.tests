@@ -1,20 +1,15 @@
-import test_tabs { BrowserTab, css, open_blank_tab, open_tab, wait }
+// Helpers that play the page and read it, as a player would.
+import test_tabs { BrowserTab, css, open_tab, wait }
+import ./journal { Journal, Tundra }
+import ./save_helpers { save_text, store_save }
 
 // Its first winter's draws are owl, sprig, sprig, cushion, sprig, tunnel, owl, owl, sprig, sprig,
 // cushion and owl.
 pub const eventful_tundra = 2
 
-pub fn open_game(tundra: Int = eventful_tundra) -> BrowserTab {
+pub fn open_game(tundra: Tundra = eventful_tundra) -> BrowserTab {
   tab = open_tab("/")
-  tab.store(:local, "lemming-year", "\{\"journal\":\{\"tundra\":{tundra}}}")
-  tab
-}
-
-// Opens the page in a browser that already has this save.
-pub fn open_save(text: Str) -> BrowserTab {
-  tab = open_blank_tab()
-  tab.store(:local, "lemming-year", text)
-  tab.visit("/")
+  store_save(tab, save_text(Journal { tundra }))
   tab
 }
 
@@ -29,7 +24,7 @@ pub fn draw(tab: BrowserTab, times: Int) {
 
 pub fn shown(tab: BrowserTab, selector: Str) -> Text { tab.texts(css(selector)).join(" | ") }
 
-// Sprigs, cushions, tunnels and owls.
+// The sprigs, cushions, tunnels and owls, and then each kind of find that the colony owns.
 pub fn bag_counts(tab: BrowserTab) -> Text { shown(tab, ".bag b") }
 
 pub fn tokens_drawn(tab: BrowserTab) -> Int { tab.count(css(".tray li")) }

@@ -1,9 +1,8 @@
-import json
 import test_tabs { BrowserTab, css, open_blank_tab, open_tab, role, wait }
 import ./commands
-import ./helpers { heading, open_game, open_save, shown, tokens_drawn }
+import ./helpers { heading, open_game, shown, tokens_drawn }
 import ./journal { Journal, Move }
-import ./save { Saved }
+import ./save_helpers { open_save, save_text, saved_journal, store_save }
 
 with test_tabs
 
@@ -165,12 +164,12 @@ test "a warning that another tab's draw brought up gets its time too" {
 // Saves as another tab would, just before this one hears of it or while it's frozen.
 fn save_unheard(tab: BrowserTab, moves: List<Move>, earlier_best: Size = 0) {
   journal = Journal { tundra: helpers.eventful_tundra, moves }
-  tab.store(:local, "lemming-year", json.encode(Saved { journal, earlier_best }), is_heard: false)
+  store_save(tab, save_text(journal, earlier_best: earlier_best), is_heard: false)
 }
 
 fn save_heard(tab: BrowserTab, moves: List<Move>) {
   journal = Journal { tundra: helpers.eventful_tundra, moves }
-  tab.store(:local, "lemming-year", json.encode(Saved { journal }))
+  store_save(tab, save_text(journal))
 }
 
 test "a move is dropped if another tab has just made one" {
@@ -235,11 +234,6 @@ const tab_stops = 7
 fn tab_to(tab: BrowserTab, stop: Int) {
   tab.focus("How to play")
   for _ in 0..stop { tab.press("tab") }
-}
-
-fn saved_journal(tab: BrowserTab) -> Journal {
-  text = tab.stored(:local, "lemming-year") else panic("nothing is saved")
-  json.decode<Saved>(text).journal
 }
 
 test "no control gives up a game under way when its key is struck twice" {
@@ -647,6 +641,13 @@ test "a first visit reports no lost game" {
   expect heading(tab) == "Winter 1" and not tab.is_visible(lost_game_message)
 }
 
+test "a save may leave out its moves and its best" {
+  tab = open_save(`{"journal":{"tundra":2}}`)
+  expect not tab.is_visible(lost_game_message) and not tab.is_visible("Best")
+  helpers.draw(tab, 1)
+  expect saved_journal(tab) == Journal { tundra: 2, moves: [:draw] }
+}
+
 test "a saved move that the rules don't allow is skipped without a word" {
   tab = open_save(
     `{"journal":{"tundra":2,"moves":["draw","leave_spring","draw"]},"earlier_best":700}`
@@ -658,7 +659,7 @@ test "a saved move that the rules don't allow is skipped without a word" {
 
 // Reloads with this save, and expects the message and this best, which has to outlast a move.
 fn expect_lost_game(tab: BrowserTab, save: Str, kept: Str) {
-  tab.store(:local, "lemming-year", save, is_heard: false)
+  store_save(tab, save, is_heard: false)
   tab.reload()
   expect tab.is_visible(lost_game_message) and shown(tab, ".best") == kept
   tab.press("d")
@@ -754,7 +755,7 @@ test "the message stays through all that isn't a move or a new game" {
 test "a save that's damaged while the page is open keeps its best too" {
   (has_game, is_heard) = (each(false, true), each(false, true))
   tab = if has_game { open_game() } else { open_tab("/") }
-  tab.store(:local, "lemming-year", damaged_save, is_heard: is_heard)
+  store_save(tab, damaged_save, is_heard: is_heard)
 
   // A tab that still has the game plays on, so it has no loss to report.
   expect tab.is_visible(lost_game_message) == (is_heard and not has_game)

@@ -3,6 +3,7 @@ import ../helpers {
   bag_counts, begin_winter, draw, end_winter, finish_year, heading, moss, notice, open_game, pick,
   read_out, shown, tokens_drawn, tray_labels,
 }
+import ../save_helpers { store_save }
 
 with test_tabs
 
@@ -155,7 +156,8 @@ test "the game goes on when it can't be saved" {
 }
 
 test "a save that can't be read gives a fresh game" {
-  tab = open_game(tundra: -5)
+  tab = open_tab("/")
+  store_save(tab, `{"journal":{"tundra":-5}}`)
   draw(tab, 1)
   expect heading(tab) == "Winter 1" and tab.is_visible("17 tokens")
 }

@@ -1,8 +1,9 @@
-import test_tabs { wait }
+import test_tabs { open_tab, wait }
 import ../helpers {
   bag_counts, draw, go_home, heading, idle_through_game, idle_to_last_winter, open_game,
   open_summer, shown,
 }
+import ../save_helpers { store_save }
 
 with test_tabs
 
@@ -91,7 +92,8 @@ test "a game that's given up in its tenth winter doesn't count" {
 }
 
 test "a new game starts over a save that can't be read, or when nothing can be saved" {
-  tab = open_game(tundra: each(-5, 9))
+  tab = open_tab("/")
+  store_save(tab, each(`{"journal":{"tundra":-5}}`, `{"journal":{"tundra":9}}`))
   tab.set_storage_full(each(false, true))
   tab.click("New game")
   tab.type("Tundra number", "2")

@@ -1,8 +1,9 @@
 import test_tabs { BrowserTab, css, open_tab, wait }
 import ../helpers {
   bag_counts, begin_winter, confirm, draw, end_winter, heading, moss, notice, offer, open_game,
-  open_save, open_spring, pick, shown, tokens_drawn, tray_labels,
+  open_spring, pick, shown, tokens_drawn, tray_labels,
 }
+import ../save_helpers { open_save }
 
 with test_tabs
 

@@ -1,4 +1,3 @@
-import json
 import test_tabs { BrowserTab, css }
 import ../bag { Token }
 import ../finds { Find }
@@ -6,6 +5,7 @@ import ../journal { Journal, Move, Tundra }
 import ../helpers {
   begin_winter, draw, end_winter, open_game, open_spring, open_summer, pick, shown,
 }
+import ../save_helpers { save_text, store_save }
 
 test "the scene has the owls that are in the bag, those that are out, and the nests"
     with test_tabs {
@@ -75,7 +75,7 @@ fn numbers_in(tab: BrowserTab, selector: Str) -> List<Int> {
 
 // The picture has room for 18 nests, and 9 young in each.
 fn expect_picture_to_match_words(tab: BrowserTab, played: Journal) {
-  tab.store(:local, "lemming-year", "\{\"journal\":{json.encode(played)}}")
+  store_save(tab, save_text(played))
   (nests, young) = match numbers_in(tab, ".turn header p") {
     [colony, _] if played.replay().season == :summer => ((colony + 5) / 6, 0)
     [_, nests, ..] => (nests, numbers_in(tab, ".turn .colony")[0] / nests - 2)

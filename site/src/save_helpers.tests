@@ -1,0 +1,30 @@
+// Helpers that read and write the browser's save, behind the page's back.
+import json
+import test_tabs { BrowserTab, open_blank_tab }
+import ./journal { Journal }
+import ./save { Saved }
+
+// Players' games are kept under this key. It's spelled out again so that a change would be noticed.
+const save_key = "lemming-year"
+
+pub fn save_text(take journal: Journal, earlier_best: Size = 0) -> Text {
+  json.encode(Saved { journal, earlier_best })
+}
+
+// Saves as another tab would. If it isn't heard, this tab is frozen or is just about to hear of it.
+pub fn store_save(tab: BrowserTab, text: Str, is_heard: Bool = true) {
+  tab.store(:local, save_key, text, is_heard: is_heard)
+}
+
+// Opens the page in a browser that already has this save.
+pub fn open_save(text: Str) -> BrowserTab {
+  tab = open_blank_tab()
+  store_save(tab, text)
+  tab.visit("/")
+  tab
+}
+
+pub fn saved_journal(tab: BrowserTab) -> Journal {
+  text = tab.stored(:local, save_key) else panic("nothing is saved")
+  json.decode<Saved>(text).journal
+}
