@@ -1,11 +1,11 @@
 // Whole games, played through the page. A scorekeeper follows along from the tokens in the tray,
 // with sums of its own that share no code with the rules, and checks what the page says.
 import test_tabs { BrowserTab, css, wait }
-import ./finds { pair_for }
 import ./helpers {
   bag_counts, begin_winter, draw, end_winter, idle_through_game, open_game, pick, read_out, shown,
 }
 import ./journal { Journal }
+import ./samples { draw_while_free, late_boom, sky_full_of_owls }
 import ./save_helpers { open_save, save_text, store_save }
 
 with test_tabs
@@ -230,19 +230,8 @@ test "every figure in a whole game agrees with the scorekeeper's" {
   expect copied.ends_with(" {score} lemmings")
 }
 
-// Plays to the last winter without a risk, digging for four summers and then breeding.
-fn boom_on(tundra: Int) -> Journal {
-  var played = Journal { tundra }
-  for year in 1..=9 {
-    while played.replay().has_free_draw() { played.add(:draw) }
-    played.moves.extend([:go_home, :leave_spring, :follow(if year <= 4 { :dig } else { :breed })])
-  }
-
-  played
-}
-
 test "the bag and the forecast list every owl, when there are more than the scene has room for" {
-  played = boom_on(7)
+  played = sky_full_of_owls()
   last_year = played.replay().past.last() else panic("no year was played")
   owls = 4 + last_year.winter.colony / 10
   tab = open_game()
@@ -272,18 +261,6 @@ test "every screen fits a small phone" {
 test "clicking about at random breaks nothing" {
   set_time_limit(120s)
   open_game().run_random_steps(200)
-}
-
-// The ninth winter of a boom, with finds in the bag, a long run of safe draws and 1,792 lemmings.
-fn late_boom() -> Journal {
-  var played = Journal { tundra: 95 }
-  for year in 1..=8 {
-    while played.replay().has_free_draw() { played.add(:draw) }
-    if year <= 4 { played.add(:buy(pair_for(played.tundra, year)[0])) }
-    played.moves.extend([:go_home, :leave_spring, :follow(if year <= 6 { :dig } else { :breed })])
-  }
-
-  played
 }
 
 test "a boom's spring fills the picture's 18 nests with 9 young each, and no more" {
@@ -318,7 +295,7 @@ test "on a phone the offers, the warning and the buttons show together, and stay
 test "on a phone the offers, the news and its button show together, and stay where they are" {
   set_time_limit(120s)
   var played = each(Journal { tundra: 2 }, late_boom())
-  while played.replay().has_free_draw() { played.add(:draw) }
+  draw_while_free(edit played)
   tab = open_game()
   tab.resize(375, 667)
   store_save(tab, save_text(played, earlier_best: 2500))
@@ -338,7 +315,7 @@ test "on a phone the offers, the news and its button show together, and stay whe
 test "a purchase in spring doesn't move the offers, even on the narrowest phone" {
   set_time_limit(120s)
   var played = late_boom()
-  while played.replay().has_free_draw() { played.add(:draw) }
+  draw_while_free(edit played)
   played.add(:go_home)
   tab = open_save(save_text(played))
   tab.resize(each(320, 340), 667)

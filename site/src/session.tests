@@ -2,6 +2,7 @@ import test_tabs { BrowserTab, css, open_blank_tab, open_tab, role, wait }
 import ./commands
 import ./helpers { heading, open_game, shown, tokens_drawn }
 import ./journal { Journal, Move }
+import ./samples { draws }
 import ./save_helpers { open_save, save_text, saved_journal, store_save }
 
 with test_tabs
@@ -65,7 +66,7 @@ test "a double press on an offer buys it and does nothing else" {
 test "a purchase is dropped if another tab has just moved" {
   tab = open_game()
   helpers.draw(tab, 4)
-  ahead = List.filled(4, Move.draw) + [each(Move.draw, :go_home)]
+  ahead = draws(4) + [each(Move.draw, :go_home)]
   save_unheard(tab, ahead)
   tab.press("4")
   expect saved_journal(tab).moves == ahead
@@ -87,7 +88,7 @@ test "a double press on Go home buys nothing" {
   helpers.draw(tab, 11)
   press_twice(tab, "Go home", each(Input.mouse, :key("enter"), :key("space")))
   wait(5s)
-  expect saved_journal(tab).moves == List.filled(11, Move.draw) + [:go_home]
+  expect saved_journal(tab).moves == draws(11) + [:go_home]
 }
 
 test "a risk can be taken once its warning has shown for half a second" {
@@ -175,7 +176,7 @@ fn save_heard(tab: BrowserTab, moves: List<Move>) {
 test "a move is dropped if another tab has just made one" {
   tab = open_game()
   helpers.draw(tab, 7)
-  save_unheard(tab, List.filled(8, Move.draw))
+  save_unheard(tab, samples.first_risk)
   expect shown(tab, ".notice strong") == "The next draw is safe"
   tab.click(each("Draw", "Draw while it's safe", "Go home"))
   wait(5s)
@@ -194,32 +195,15 @@ test "a move is dropped if another tab has just started a new game" {
   expect tokens_drawn(tab) == 0
 }
 
-// A whole game without a draw, which scores 2.
-fn idle_game() -> List<Move> {
-  var moves: List<Move> = [:go_home, :leave_spring]
-  for _ in 0..9 { moves.extend([:follow(:dig), :go_home, :leave_spring]) }
-  moves
-}
-
 test "a new game keeps a best score that another tab has just made" {
   (earlier_best, expected) = each((0, "2"), (700, "700"))
   tab = open_game()
-  save_unheard(tab, idle_game(), earlier_best: earlier_best)
+  save_unheard(tab, samples.idle_result, earlier_best: earlier_best)
   tab.click("New game")
   tab.click("Start")
   tab.reload()
   expect heading(tab) == "Winter 1" and shown(tab, ".best") == expected
 }
-
-// Each of these leaves a game under way: in winter and in spring, with a find to buy and
-// without, and in summer.
-const openings: List<List<Move>> = [
-  [:draw],
-  [:draw, :draw, :draw, :draw],
-  [:draw, :go_home],
-  [:draw, :draw, :draw, :draw, :go_home],
-  [:draw, :go_home, :leave_spring],
-]
 
 // Opens the game that these moves lead to. In summer it picks the plan with the most controls.
 fn resume(tab: BrowserTab, moves: List<Move>) {
@@ -238,7 +222,7 @@ fn tab_to(tab: BrowserTab, stop: Int) {
 
 test "no control gives up a game under way when its key is struck twice" {
   set_time_limit(120s)
-  (moves, key) = (openings[each(0..openings.size)], each("enter", "space"))
+  (moves, key) = (each(samples.games_under_way), each("enter", "space"))
   tab = open_game()
   for stop in 0..tab_stops {
     resume(tab, moves)
@@ -252,15 +236,9 @@ test "no control gives up a game under way when its key is struck twice" {
 
 test "the tests' walk by Tab reaches a summer's last control" {
   tab = open_game()
-  resume(tab, [:draw, :go_home, :leave_spring])
+  resume(tab, samples.first_summer)
   tab_to(tab, tab_stops - 1)
   expect tab.is_focused("Begin winter 2")
-}
-
-// The first winter, the second with 33 lemmings, and the tenth, each with nothing drawn.
-fn fresh_winters() -> List<List<Move>> {
-  second = List.filled(11, Move.draw) + [:go_home, :leave_spring, :follow(:dig)]
-  [[], second, copy idle_game()[..27]]
 }
 
 fn expect_no_empty_spring(tab: BrowserTab) {
@@ -271,7 +249,7 @@ fn expect_no_empty_spring(tab: BrowserTab) {
 
 test "no key ends a winter with nothing drawn, even if it's struck twice" {
   set_time_limit(120s)
-  (moves, pause) = (fresh_winters()[each(0..3)], each(0ms, 550ms))
+  (moves, pause) = (each(samples.fresh_winters), each(0ms, 550ms))
   tab = open_game()
   strokes = commands.all.map(command => (0, command.keys))
     + List.filled_by(2 * tab_stops, i => (i / 2, if i % 2 == 0 { "enter" } else { "space" }))
@@ -288,7 +266,7 @@ test "no key ends a winter with nothing drawn, even if it's struck twice" {
 
 test "no tap or double click on a button ends a winter with nothing drawn" {
   set_time_limit(120s)
-  moves = fresh_winters()[each(0..3)]
+  moves = each(samples.fresh_winters)
   tab = open_game()
   resume(tab, moves)
   for label in tab.texts(css("button:enabled")) {
@@ -313,15 +291,14 @@ test "a yes to going home is dropped if another tab has just moved" {
 test "a tab that's behind doesn't end a winter in which another has drawn nothing" {
   tab = open_game()
   helpers.draw(tab, 11)
-  ahead = copy fresh_winters()[1]
-  save_unheard(tab, ahead)
+  save_unheard(tab, samples.second_winter)
   tab.click("Go home")
-  expect saved_journal(tab).moves == ahead
+  expect saved_journal(tab).moves == samples.second_winter
 }
 
 test "Play again doesn't give up a game that another tab has begun" {
   tab = open_game()
-  resume(tab, idle_game())
+  resume(tab, samples.idle_result)
   save_unheard(tab, [:draw, :go_home])
   tab.click("Play again")
   expect heading(tab) == "Spring 1"
@@ -340,8 +317,7 @@ test "Start asks again if another tab has just played on, and then starts" {
 
 test "no control in a tab that's behind changes a game under way in another" {
   set_time_limit(120s)
-  screens = openings + [idle_game()]
-  moves = screens[each(0..screens.size)]
+  moves = each(samples.games_under_way + [samples.idle_result])
   ahead = Journal { tundra: helpers.eventful_tundra, moves: [:draw, :draw] }
   tab = open_game()
   for stop in 0..tab_stops {
@@ -357,17 +333,9 @@ test "no control in a tab that's behind changes a game under way in another" {
   }
 }
 
-// Each scores 5, and has ended by going home or by a disaster. Two have gone on to the result.
-fn finished_games() -> List<List<Move>> {
-  var opening: List<Move> = [:go_home, :leave_spring, :follow(:send(3))]
-  for _ in 0..8 { opening.extend([:go_home, :leave_spring, :follow(:breed)]) }
-  (safe, struck) = (opening + [:go_home], opening + List.filled(10, Move.draw))
-  [safe, struck, safe + [:leave_spring], struck + [:leave_spring]]
-}
-
 test "no control loses a score from the best once its tenth winter has ended" {
   set_time_limit(120s)
-  moves = finished_games()[each(0..4)]
+  moves = each(samples.finished_games)
   tab = open_game()
   for stop in 0..tab_stops {
     resume(tab, moves)
@@ -383,7 +351,7 @@ test "no control loses a score from the best once its tenth winter has ended" {
 test "a new game keeps the score of a tenth winter that has just ended in another tab" {
   tab = open_game()
   tab.click("New game")
-  save_unheard(tab, finished_games()[each(0..4)])
+  save_unheard(tab, each(samples.finished_games))
   tab.click("Start")
   expect heading(tab) == "Winter 1" and shown(tab, ".best") == "5"
 }
@@ -417,7 +385,7 @@ type Cover = nothing | other_tab | dialog(Text)
 
 // Brings up the first risk, and lets no time pass once it's there.
 fn reach_risk(tab: BrowserTab, arrival: Arrival) {
-  moves = List.filled(8, Move.draw)
+  moves = samples.first_risk
   match arrival {
     :by_hand => for _ in moves { tab.press("d") }
     :by_run => {
@@ -467,12 +435,6 @@ test "a risk is taken after half a second in view and no sooner, however its war
   expect tokens_drawn(tab) == 9
 }
 
-// The first spring and the tenth, each after going home and after a disaster.
-fn springs() -> List<List<Move>> {
-  first: List<List<Move>> = [[:go_home], List.filled(12, Move.draw)]
-  first + finished_games()[..2]
-}
-
 // Ends the winter with the last of these moves, and lets no time pass once the news is there.
 fn reach_spring(tab: BrowserTab, moves: List<Move>, arrival: Arrival) {
   resume(tab, moves[..moves.size - 1])
@@ -489,7 +451,7 @@ fn reach_spring(tab: BrowserTab, moves: List<Move>, arrival: Arrival) {
 
 test "a spring is left after half a second in view and no sooner, however its news came up" {
   set_time_limit(120s)
-  moves = springs()[each(1, 2)]
+  moves = each(samples.spring_after_disaster, samples.last_spring)
   tab = open_game()
   reach_spring(tab, moves, each(Arrival.by_hand, :from_other_tab, :by_reload))
   look_away(tab, each(Cover.nothing, :other_tab, :dialog("How to play"), :dialog("New game")))
@@ -503,7 +465,10 @@ test "a spring is left after half a second in view and no sooner, however its ne
 
 test "no click, tap or key leaves a spring early, then or later" {
   set_time_limit(120s)
-  moves = springs()[each(0..4)]
+  moves = each(
+    samples.spring_with_nothing_drawn, samples.spring_after_disaster, samples.last_spring,
+    samples.last_spring_after_disaster,
+  )
   button = css(".notice button")
   tab = open_game()
   reach_spring(tab, moves, :by_hand)
@@ -518,13 +483,13 @@ test "no click, tap or key leaves a spring early, then or later" {
   expect saved_journal(tab).moves == moves
 }
 
-type Dimming = risk | spring(Int) | question | purchase
+type Dimming = risk | news(List<Move>) | question | purchase
 
 // Brings up a dimmed button, and returns a target for it.
 fn dim_button(tab: BrowserTab, dimming: Dimming) -> Text {
   match dimming {
     :risk => reach_risk(tab, :by_hand)
-    :spring(which) => reach_spring(tab, springs()[which], :by_hand)
+    :news(moves) => reach_spring(tab, moves, :by_hand)
     :question => tab.press("h")
     :purchase => {
       reach_risk(tab, :by_hand)
@@ -539,7 +504,14 @@ fn dim_button(tab: BrowserTab, dimming: Dimming) -> Text {
 
 test "a press that begins on any dimmed button does nothing, and the next press counts" {
   set_time_limit(120s)
-  dimming = each(Dimming.risk, :purchase, :spring(0), :spring(1), :spring(2), :question)
+  dimming = each(
+    Dimming.risk,
+    :purchase,
+    :news(samples.spring_with_nothing_drawn),
+    :news(samples.spring_after_disaster),
+    :news(samples.last_spring),
+    :question,
+  )
   input = each(Input.mouse, :finger, :key("space"), :key("enter"))
   tab = open_game()
   button = dim_button(tab, dimming)
@@ -562,11 +534,11 @@ test "a press that begins on any dimmed button does nothing, and the next press 
 // A run dims Draw as well, and leaves a risk under whatever is holding it.
 test "a press that begins during a run doesn't take the risk that ends it" {
   set_time_limit(120s)
-  (input, draws) = (each(Input.mouse, :finger), each(2, 7))
+  (input, pauses) = (each(Input.mouse, :finger), each(2, 7))
   tab = open_game()
   tab.resize(1280, 800)
   tab.press("s")
-  wait(time_between_draws * draws)
+  wait(time_between_draws * pauses)
 
   // A test can't aim a finger at a disabled button, so this aims at its place in the row.
   hold(tab, css(if input == :finger { ".moves" } else { ".moves .primary" }), input)
@@ -816,18 +788,21 @@ test "with full storage a phone says so after every draw, until one is saved" {
   expect tokens_drawn(tab) == 5
 }
 
-// Makes the nth kind of change that has to be saved, on a screen where it can be made.
-fn change_while_full(tab: BrowserTab, kind: Int) {
-  changes: List<(List<Move>, Text)> = [
-    ([], "Draw while it's safe"),
-    (openings[1], helpers.offer(1)),
-    (openings[0], "Go home"),
-    (openings[3], "On to summer"),
-    (openings[4], "Begin winter 2"),
-    (finished_games()[0], "See the result"),
-    (finished_games()[2], "Play again"),
-  ]
-  (moves, control) = changes[kind]
+// Each kind of change that has to be saved.
+type Change = draw | buy | go_home | leave_spring | begin_winter | see_result | play_again
+
+// Opens a screen on which the change can be made, fills the storage and makes it.
+fn change_while_full(tab: BrowserTab, change: Change) {
+  (moves, control) = match change {
+    :draw => (samples.first_winter, "Draw while it's safe")
+    :buy => (samples.winter_with_moss_to_spend, helpers.offer(1))
+    :go_home => (samples.winter_with_no_moss, "Go home")
+    :leave_spring => (samples.spring_with_moss_to_spend, "On to summer")
+    :begin_winter => (samples.first_summer, "Begin winter 2")
+    :see_result => (samples.last_spring, "See the result")
+    :play_again => (samples.final_result, "Play again")
+  }
+
   resume(tab, moves)
   wait(1s)
   tab.set_storage_full(true)
@@ -838,7 +813,7 @@ fn change_while_full(tab: BrowserTab, kind: Int) {
 test "any change that isn't saved brings the message, and only a save takes it away" {
   set_time_limit(120s)
   tab = open_game()
-  change_while_full(tab, each(0..7))
+  change_while_full(tab, each(Change.all))
   wait(5s)
   expect tab.is_visible(unsaved_message)
   start_again(tab)
@@ -857,7 +832,7 @@ test "any change that isn't saved brings the message, and only a save takes it a
 test "the message is clear of the controls on every screen, and in any shape of window" {
   set_time_limit(120s)
   tab = open_game()
-  change_while_full(tab, each(1, 2, 3, 5))
+  change_while_full(tab, each(Change.buy, :go_home, :leave_spring, :see_result))
   for (width, height) in [(320, 568), (375, 667), (667, 375), (1024, 768), (1280, 800)] {
     tab.resize(width, height)
     tab.scroll_by(css(".turn"), 0.0, -5000.0)
@@ -871,7 +846,7 @@ test "the message stays in sight on a touch phone, though the summer scrolls the
   tab.add_touch_screen()
   tab.resize(375, 667)
   tab.visit("/")
-  resume(tab, openings[3])
+  resume(tab, samples.spring_with_moss_to_spend)
   tab.set_storage_full(true)
   for key in ["n", "2", "n", "d"] {
     wait(1s)
