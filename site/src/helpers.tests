@@ -1,16 +1,20 @@
 // Helpers that play the page and read it, as a player would.
 import test_tabs { BrowserTab, css, open_tab, wait }
 import ./journal { Journal, Tundra }
+import ./samples { eventful_tundra }
 import ./save_helpers { save_text, store_save }
-
-// Its first winter's draws are owl, sprig, sprig, cushion, sprig, tunnel, owl, owl, sprig, sprig,
-// cushion and owl.
-pub const eventful_tundra = 2
 
 pub fn open_game(tundra: Tundra = eventful_tundra) -> BrowserTab {
   tab = open_tab("/")
   store_save(tab, save_text(Journal { tundra }))
   tab
+}
+
+// Starts a new game on the eventful tundra, by way of "New game".
+pub fn start_again(tab: BrowserTab) {
+  tab.click("New game")
+  tab.type("Tundra number", "{eventful_tundra}")
+  tab.click("Start")
 }
 
 // Draws as a player does who stops to read the warning before each risk.

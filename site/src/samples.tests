@@ -3,6 +3,10 @@ import ./finds { pair_for }
 import ./journal { Journal, Move, Tundra }
 import ./summer { Plan }
 
+// Its first winter's draws are owl, sprig, sprig, cushion, sprig, tunnel, owl, owl, sprig, sprig,
+// cushion and owl.
+pub const eventful_tundra = 2
+
 pub fn draws(count: Size) -> List<Move> { List.filled(count, Move.draw) }
 
 // So many years with nothing drawn, each of which ends with this plan.

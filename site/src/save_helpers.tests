@@ -1,7 +1,8 @@
 // Helpers that read and write the browser's save, behind the page's back.
 import json
 import test_tabs { BrowserTab, open_blank_tab }
-import ./journal { Journal }
+import ./journal { Journal, Move }
+import ./samples { eventful_tundra }
 import ./save { Saved }
 
 // Players' games are kept under this key. It's spelled out again so that a change would be noticed.
@@ -27,4 +28,17 @@ pub fn open_save(text: Str) -> BrowserTab {
 pub fn saved_journal(tab: BrowserTab) -> Journal {
   text = tab.stored(:local, save_key) else panic("nothing is saved")
   json.decode<Saved>(text).journal
+}
+
+// Saves these moves as another tab would, just before this one hears of it.
+pub fn save_unheard(tab: BrowserTab, take moves: List<Move>, earlier_best: Size = 0) {
+  text = save_text(Journal { tundra: eventful_tundra, moves }, earlier_best: earlier_best)
+  store_save(tab, text, is_heard: false)
+}
+
+// Opens the game that these moves lead to. In summer it picks the plan with the most controls.
+pub fn resume(tab: BrowserTab, moves: List<Move>) {
+  save_unheard(tab, moves)
+  tab.reload()
+  tab.press("3")
 }

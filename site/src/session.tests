@@ -1,27 +1,17 @@
 import test_tabs { BrowserTab, css, open_blank_tab, open_tab, role, wait }
 import ./commands
-import ./helpers { heading, open_game, shown, tokens_drawn }
+import ./helpers { heading, open_game, shown, start_again, tokens_drawn }
+import ./input_helpers {
+  Cover, Input, hold, let_go, look_away, look_away_in_every_way, press_twice, tab_stops, tab_to,
+}
 import ./journal { Journal, Move }
-import ./samples { draws }
-import ./save_helpers { open_save, save_text, saved_journal, store_save }
+import ./samples { draws, eventful_tundra }
+import ./save_helpers { open_save, resume, save_text, save_unheard, saved_journal, store_save }
 
 with test_tabs
 
-type Input = mouse | finger | key(Text)
-
 fn press_draw_twice(tab: BrowserTab, input: Input) {
   press_twice(tab, css(".moves .primary"), input)
-}
-
-fn press_twice(tab: BrowserTab, button: Str, input: Input) {
-  match input {
-    :mouse => tab.double_click(button)
-    :finger => for _ in 0..2 { tab.tap(button) }
-    :key(name) => {
-      tab.focus(button)
-      for _ in 0..2 { tab.press(name) }
-    }
-  }
 }
 
 // The eighth draw is safe, and the ninth and tenth are risks.
@@ -106,28 +96,6 @@ test "a risk can be taken once its warning has shown for half a second" {
   expect tokens_drawn(tab) == 9
 }
 
-fn hold(tab: BrowserTab, button: Str, input: Input) {
-  match input {
-    :mouse => {
-      tab.hover(button)
-      tab.pointer_down()
-    }
-    :finger => tab.finger_down(button, 20.0, 20.0)
-    :key(name) => {
-      tab.focus(button)
-      tab.key_down(name)
-    }
-  }
-}
-
-fn let_go(tab: BrowserTab, input: Input) {
-  match input {
-    :mouse => tab.pointer_up()
-    :finger => tab.finger_up()
-    :key(name) => tab.key_up(name)
-  }
-}
-
 test "a press on the dimmed Risk a draw or On to summer is ignored though it's held" {
   set_time_limit(120s)
   input = each(Input.mouse, :finger, :key("space"))
@@ -162,17 +130,6 @@ test "a warning that another tab's draw brought up gets its time too" {
   expect tokens_drawn(first) == 8
 }
 
-// Saves as another tab would, just before this one hears of it or while it's frozen.
-fn save_unheard(tab: BrowserTab, moves: List<Move>, earlier_best: Size = 0) {
-  journal = Journal { tundra: helpers.eventful_tundra, moves }
-  store_save(tab, save_text(journal, earlier_best: earlier_best), is_heard: false)
-}
-
-fn save_heard(tab: BrowserTab, moves: List<Move>) {
-  journal = Journal { tundra: helpers.eventful_tundra, moves }
-  store_save(tab, save_text(journal))
-}
-
 test "a move is dropped if another tab has just made one" {
   tab = open_game()
   helpers.draw(tab, 7)
@@ -205,21 +162,6 @@ test "a new game keeps a best score that another tab has just made" {
   expect heading(tab) == "Winter 1" and shown(tab, ".best") == expected
 }
 
-// Opens the game that these moves lead to. In summer it picks the plan with the most controls.
-fn resume(tab: BrowserTab, moves: List<Move>) {
-  save_unheard(tab, moves)
-  tab.reload()
-  tab.press("3")
-}
-
-// A summer's Tab order is the longest, with this many stops.
-const tab_stops = 7
-
-fn tab_to(tab: BrowserTab, stop: Int) {
-  tab.focus("How to play")
-  for _ in 0..stop { tab.press("tab") }
-}
-
 test "no control gives up a game under way when its key is struck twice" {
   set_time_limit(120s)
   (moves, key) = (each(samples.games_under_way), each("enter", "space"))
@@ -230,7 +172,7 @@ test "no control gives up a game under way when its key is struck twice" {
     tab_to(tab, stop)
     for _ in 0..2 { tab.press(key) }
     kept = saved_journal(tab)
-    expect kept.tundra == helpers.eventful_tundra and kept.moves.starts_with(moves)
+    expect kept.tundra == eventful_tundra and kept.moves.starts_with(moves)
   }
 }
 
@@ -318,7 +260,7 @@ test "Start asks again if another tab has just played on, and then starts" {
 test "no control in a tab that's behind changes a game under way in another" {
   set_time_limit(120s)
   moves = each(samples.games_under_way + [samples.idle_result])
-  ahead = Journal { tundra: helpers.eventful_tundra, moves: [:draw, :draw] }
+  ahead = Journal { tundra: eventful_tundra, moves: [:draw, :draw] }
   tab = open_game()
   for stop in 0..tab_stops {
     resume(tab, moves)
@@ -365,12 +307,6 @@ test "a warning gets its time again when its tundra is played again" {
   expect tokens_drawn(tab) == 8
 }
 
-fn start_again(tab: BrowserTab) {
-  tab.click("New game")
-  tab.type("Tundra number", "{helpers.eventful_tundra}")
-  tab.click("Start")
-}
-
 test "a warning that comes up behind the rules sheet gets its time once that's closed" {
   tab = open_game()
   tab.press("s")
@@ -381,7 +317,6 @@ test "a warning that comes up behind the rules sheet gets its time once that's c
 }
 
 type Arrival = by_hand | by_run | from_other_tab | by_reload
-type Cover = nothing | other_tab | dialog(Text)
 
 // Brings up the first risk, and lets no time pass once it's there.
 fn reach_risk(tab: BrowserTab, arrival: Arrival) {
@@ -392,27 +327,11 @@ fn reach_risk(tab: BrowserTab, arrival: Arrival) {
       tab.press("s")
       wait(time_between_draws * (moves.size - 1))
     }
-    :from_other_tab => save_heard(tab, moves)
+    :from_other_tab => store_save(tab, save_text(Journal { tundra: eventful_tundra, moves }))
     :by_reload => resume(tab, moves)
   }
 
   expect tokens_drawn(tab) == 8
-}
-
-fn look_away(tab: BrowserTab, cover: Cover) {
-  match cover {
-    :nothing => {}
-    :other_tab => {
-      tab.hide()
-      wait(2s)
-      tab.show()
-    }
-    :dialog(opener) => {
-      tab.click(opener)
-      wait(2s)
-      tab.press("escape")
-    }
-  }
 }
 
 test "a risk is taken after half a second in view and no sooner, however its warning came up" {
@@ -442,7 +361,7 @@ fn reach_spring(tab: BrowserTab, moves: List<Move>, arrival: Arrival) {
   match arrival {
     :by_hand => if moves.last() == Move.draw { tab.press("d") } else { helpers.go_home(tab) }
     :by_run => panic("a run never ends a winter")
-    :from_other_tab => save_heard(tab, moves)
+    :from_other_tab => store_save(tab, save_text(Journal { tundra: eventful_tundra, moves }))
     :by_reload => resume(tab, moves)
   }
 
@@ -714,10 +633,7 @@ test "the message goes with the first move or new game, and no way to begin lose
 test "the message stays through all that isn't a move or a new game" {
   tab = open_save(damaged_save)
   for key in ["n", "1", "escape"] { tab.press(key) }
-  for cover in [Cover.other_tab, :dialog("How to play"), :dialog("New game")] {
-    look_away(tab, cover)
-  }
-
+  look_away_in_every_way(tab)
   wait(10m)
   expect tab.is_visible(lost_game_message)
   tab.reload()
@@ -819,10 +735,7 @@ test "any change that isn't saved brings the message, and only a save takes it a
   start_again(tab)
   helpers.draw(tab, 2)
   tab.set_storage_full(false)
-  for cover in [Cover.other_tab, :dialog("How to play"), :dialog("New game")] {
-    look_away(tab, cover)
-  }
-
+  look_away_in_every_way(tab)
   wait(10m)
   expect tab.is_visible(unsaved_message)
   tab.press("d")

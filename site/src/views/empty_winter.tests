@@ -1,6 +1,6 @@
 import test_tabs { BrowserTab, css, open_tab, wait }
 import ../helpers {
-  begin_winter, confirm, draw, heading, notice, open_game, open_summer, pick, shown, tokens_drawn,
+  begin_winter, draw, heading, notice, open_game, open_summer, pick, shown, tokens_drawn,
 }
 import ../save_helpers { open_save }
 

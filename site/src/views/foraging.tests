@@ -175,15 +175,14 @@ test "going home stops a run, so that it doesn't go on into the next winter" {
   tab = open_game()
   tab.click("Draw while it's safe")
   wait(500ms)
-  end_winter(tab)
-  pick(tab, "dig")
-  begin_winter(tab)
+  finish_year(tab, "dig")
   wait(10s)
   expect heading(tab) == "Winter 2" and tab.is_visible("20 tokens")
 }
 
-// Buys a find after the first winter's safe draws, and sends away all but 18 lemmings.
-fn open_second_winter(tundra: Int, find: Str, leavers: Int) -> BrowserTab {
+// Opens the second winter, having bought a find after the first one's safe draws and sent away all
+// but 18 lemmings.
+fn open_winter_with_find(tundra: Int, find: Str, leavers: Int) -> BrowserTab {
   tab = open_game(tundra: tundra)
   tab.press("s")
   wait(5s)
@@ -198,7 +197,7 @@ fn open_second_winter(tundra: Int, find: Str, leavers: Int) -> BrowserTab {
 }
 
 test "the tray shows what a snowdrift gave, and which owl went back" {
-  tab = open_second_winter(435, "snowdrift", 3)
+  tab = open_winter_with_find(435, "snowdrift", 3)
   draw(tab, 2)
   expect notice(tab).starts_with("3 in 18 ")
   draw(tab, 1)
@@ -213,7 +212,7 @@ test "the tray shows what a snowdrift gave, and which owl went back" {
 }
 
 test "no owl goes back when the only one was canceled" {
-  tab = open_second_winter(5364, "snowdrift", 15)
+  tab = open_winter_with_find(5364, "snowdrift", 15)
   draw(tab, 3)
   expect tray_labels(tab) == ["Used tunnel", "Canceled owl", "Snowdrift, 1 moss"]
   expect bag_counts(tab) == "10 | 3 | 0 | 4 | 0" and tab.is_visible("17 tokens")
@@ -221,7 +220,7 @@ test "no owl goes back when the only one was canceled" {
 }
 
 test "the gauge shows the stored moss, and a disaster's news says that it was saved" {
-  tab = open_second_winter(4050, "larder", 6)
+  tab = open_winter_with_find(4050, "larder", 6)
   expect shown(tab, ".stored") == "(0 stored)"
   draw(tab, 4)
   expect shown(tab, ".stored, .turn .moss") == "(1 stored) | 2 (4 to break even)"
@@ -232,7 +231,7 @@ test "the gauge shows the stored moss, and a disaster's news says that it was sa
 }
 
 test "a purchase in spring takes unstored moss first, and the gauges follow" {
-  tab = open_second_winter(342, "larder", 12)
+  tab = open_winter_with_find(342, "larder", 12)
   draw(tab, 16)
   tab.click("Go home")
   gauges = ".stored, .turn .moss, .turn .colony"
@@ -243,7 +242,7 @@ test "a purchase in spring takes unstored moss first, and the gauges follow" {
 }
 
 test "stored moss can buy a find after a disaster, and the news follows" {
-  tab = open_second_winter(3003, "larder", 12)
+  tab = open_winter_with_find(3003, "larder", 12)
   draw(tab, 12)
   gauges = ".stored, .turn .moss, .turn .colony"
   expect shown(tab, gauges) == "(7 stored) | 10 (4 to break even) | 27 (+9)"

@@ -1,7 +1,5 @@
 import test_tabs { BrowserTab, css }
-import ../helpers {
-  begin_winter, draw, end_winter, idle_through_game, open_game, open_spring, pick, shown,
-}
+import ../helpers { draw, idle_through_game, open_game, open_spring, shown }
 
 with test_tabs
 
@@ -11,13 +9,7 @@ fn open_ledger() -> BrowserTab {
   draw(tab, 8)
   tab.press("4")
   draw(tab, 4)
-  for _ in 1..=9 {
-    end_winter(tab)
-    pick(tab, "dig")
-    begin_winter(tab)
-  }
-
-  end_winter(tab)
+  idle_through_game(tab, "dig")
   tab
 }
 

@@ -1,7 +1,7 @@
 import test_tabs { open_tab, wait }
 import ../helpers {
   bag_counts, draw, go_home, heading, idle_through_game, idle_to_last_winter, open_game,
-  open_summer, shown,
+  open_summer, shown, start_again,
 }
 import ../save_helpers { store_save }
 
@@ -20,9 +20,7 @@ test "a game isn't given up by Cancel, or for a tundra that doesn't exist" {
 test "a friend's tundra brings the same draws, and a run doesn't spill into it" {
   tab = open_game(tundra: 9)
   tab.click("Draw while it's safe")
-  tab.click("New game")
-  tab.type("Tundra number", "2")
-  tab.click("Start")
+  start_again(tab)
   wait(5s)
   expect bag_counts(tab) == "10 | 3 | 1 | 4"
   draw(tab, 6)
@@ -37,9 +35,7 @@ test "the best score is that of the best finished game" {
 
   // This game is given up with 18 lemmings, which don't count.
   tab.click("Play again")
-  tab.click("New game")
-  tab.type("Tundra number", "2")
-  tab.click("Start")
+  start_again(tab)
   idle_through_game(tab, "dig")
   tab.reload()
   expect shown(tab, ".best, .total") == "5 | 2 lemmings"
@@ -63,9 +59,7 @@ test "a score that only equals the best isn't the best yet" {
   tab = open_game()
   idle_through_game(tab, "send")
   expect tab.is_visible("Tundra 2 · Your best yet")
-  tab.click("New game")
-  tab.type("Tundra number", "2")
-  tab.click("Start")
+  start_again(tab)
   idle_through_game(tab, "send")
   expect shown(tab, ".best, .total") == "5 | 5 lemmings"
   expect not shown(tab, ".result").contains("Your best yet")
@@ -74,9 +68,7 @@ test "a score that only equals the best isn't the best yet" {
 test "a replayed tundra counts toward the best" {
   tab = open_game()
   idle_through_game(tab, "dig")
-  tab.click("New game")
-  tab.type("Tundra number", "2")
-  tab.click("Start")
+  start_again(tab)
   expect shown(tab, ".best") == "2"
   idle_through_game(tab, "send")
   expect shown(tab, ".best") == "5" and tab.is_visible("Tundra 2 · Your best yet")
@@ -95,9 +87,7 @@ test "a new game starts over a save that can't be read, or when nothing can be s
   tab = open_tab("/")
   store_save(tab, each(`{"journal":{"tundra":-5}}`, `{"journal":{"tundra":9}}`))
   tab.set_storage_full(each(false, true))
-  tab.click("New game")
-  tab.type("Tundra number", "2")
-  tab.click("Start")
+  start_again(tab)
   draw(tab, 6)
   expect bag_counts(tab) == "7 | 2 | 0 | 3"
 }

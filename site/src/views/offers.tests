@@ -1,7 +1,7 @@
 import test_tabs { BrowserTab, css, open_tab, wait }
 import ../helpers {
-  bag_counts, begin_winter, confirm, draw, end_winter, heading, moss, notice, offer, open_game,
-  open_spring, pick, shown, tokens_drawn, tray_labels,
+  bag_counts, begin_winter, confirm, draw, end_winter, finish_year, heading, moss, notice, offer,
+  open_game, open_spring, pick, shown, tokens_drawn, tray_labels,
 }
 import ../save_helpers { open_save }
 
@@ -66,9 +66,7 @@ test "a purchase starts a warning's half second over, and its find outlasts a di
   draw(tab, 3)
   expect tab.is_visible("Disaster! The third owl strikes")
     and shown(tab, ".turn .colony") == "6 (−12)"
-  end_winter(tab)
-  pick(tab, "dig")
-  begin_winter(tab)
+  finish_year(tab, "dig")
   expect shown(tab, ".bag .{name} b") == "1"
 }
 
@@ -137,9 +135,7 @@ test "a tundra makes the same nine offers whatever is chosen, and none in year 1
     wait(10s)
     tab.press(keys)
     if keys == "h" { confirm(tab) }
-    end_winter(tab)
-    pick(tab, plan)
-    begin_winter(tab)
+    finish_year(tab, plan)
   }
 
   expect seen.join(" ") == "RS CL CS LS RL CR RS CL CS"
@@ -172,9 +168,7 @@ test "a find can still be bought in spring, and all that shows the colony follow
     tab.reload()
   }
 
-  end_winter(tab)
-  pick(tab, "dig")
-  begin_winter(tab)
+  finish_year(tab, "dig")
   expect shown(tab, ".turn header p").starts_with("24 lemmings") and tab.is_visible("21 tokens")
   expect bag_counts(tab) == "10 | 3 | 2 | 5 | 1" and shown(tab, ".bag .root b") == "1"
   expect shown(tab, ".offers p") == "With 5 moss, you can buy a find for later winters."

@@ -1,7 +1,7 @@
 import test_tabs { css, open_tab, wait }
 import ../helpers {
-  bag_counts, begin_winter, end_winter, heading, open_game, open_summer, open_summer_after_boom,
-  pick, shown,
+  bag_counts, begin_winter, end_winter, finish_year, heading, open_game, open_summer,
+  open_summer_after_boom, pick, shown,
 }
 
 with test_tabs
@@ -43,9 +43,7 @@ test "the slider sends at least one, and leaves a pair" {
 
 test "last summer's plan isn't carried over, and the last pair can't be sent away" {
   tab = open_game()
-  end_winter(tab)
-  pick(tab, "dig")
-  begin_winter(tab)
+  finish_year(tab, "dig")
   end_winter(tab)
   expect tab.is_disabled("Begin winter 3") and tab.is_disabled(css(".plan.send input"))
 }
