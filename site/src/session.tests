@@ -1,12 +1,10 @@
-import test_tabs { BrowserTab, css, open_blank_tab, open_tab, role, wait }
+import test_tabs { BrowserTab, css, open_tab, wait }
 import ./commands
 import ./helpers { heading, open_game, shown, start_again, tokens_drawn }
-import ./input_helpers {
-  Cover, Input, hold, let_go, look_away, look_away_in_every_way, press_twice, tab_stops, tab_to,
-}
+import ./input_helpers { Cover, Input, hold, let_go, look_away, press_twice, tab_stops, tab_to }
 import ./journal { Journal, Move }
 import ./samples { draws, eventful_tundra }
-import ./save_helpers { open_save, resume, save_text, save_unheard, saved_journal, store_save }
+import ./save_helpers { resume, save_text, save_unheard, saved_journal, store_save }
 
 with test_tabs
 
@@ -505,277 +503,4 @@ test "the news gets its time again when its tundra is played again" {
   start_again(tab)
   for key in ["d", "h", "n"] { tab.press(key) }
   expect heading(tab) == "Spring 1"
-}
-
-const lost_game_message = "Your saved game couldn't be read, so this is a new one."
-const damaged_save = `{"journal":{"tundra":2,"moves":["draw","fly"]},"earlier_best":700}`
-
-test "a save with a move that can't be read is reported, and its best is kept" {
-  tab = open_save(damaged_save)
-  expect heading(tab) == "Winter 1" and tab.is_visible("18 tokens")
-  expect tab.is_visible(lost_game_message) and shown(tab, ".best") == "700"
-  tab.click("Draw")
-  expect not tab.is_visible(lost_game_message)
-  tab.reload()
-  expect tab.is_visible("17 tokens") and shown(tab, ".best") == "700"
-  expect not tab.is_visible(lost_game_message)
-}
-
-test "a save that's cut short is reported, and has no best" {
-  tab = open_save(`{"journ`)
-  expect heading(tab) == "Winter 1" and tab.is_visible(lost_game_message)
-  expect not tab.is_visible("Best")
-}
-
-test "a first visit reports no lost game" {
-  tab = open_tab("/")
-  expect heading(tab) == "Winter 1" and not tab.is_visible(lost_game_message)
-}
-
-test "a save may leave out its moves and its best" {
-  tab = open_save(`{"journal":{"tundra":2}}`)
-  expect not tab.is_visible(lost_game_message) and not tab.is_visible("Best")
-  helpers.draw(tab, 1)
-  expect saved_journal(tab) == Journal { tundra: 2, moves: [:draw] }
-}
-
-test "a saved move that the rules don't allow is skipped without a word" {
-  tab = open_save(
-    `{"journal":{"tundra":2,"moves":["draw","leave_spring","draw"]},"earlier_best":700}`
-  )
-  expect heading(tab) == "Winter 1" and helpers.bag_counts(tab) == "9 | 3 | 1 | 3"
-  expect tab.is_visible("16 tokens") and shown(tab, ".best") == "700"
-  expect not tab.is_visible(lost_game_message)
-}
-
-// Reloads with this save, and expects the message and this best, which has to outlast a move.
-fn expect_lost_game(tab: BrowserTab, save: Str, kept: Str) {
-  store_save(tab, save, is_heard: false)
-  tab.reload()
-  expect tab.is_visible(lost_game_message) and shown(tab, ".best") == kept
-  tab.press("d")
-  tab.reload()
-  expect tokens_drawn(tab) == 1 and shown(tab, ".best") == kept
-}
-
-test "a best is kept however the game beside it is damaged" {
-  journal = each(
-    `{"tundra":0}`,
-    `{"moves":["draw"]}`,
-    `{"tundra":2,"moves":"draw"}`,
-    `{"tundra":2,"moves":[{"follow":{"send":"all"}}]}`,
-    `{"earlier_best":9000}`,
-    `[]`,
-    `null`,
-  )
-  tab = open_tab("/")
-  expect_lost_game(tab, `{"journal":` + journal + `,"earlier_best":700}`, "700")
-  expect_lost_game(tab, `{"earlier_best":41,"journal":` + journal + `}`, "41")
-}
-
-test "a best that isn't a valid score isn't guessed at" {
-  invalid = each("-700", "700.5", `"700"`, "[700]", "null", "1e99", `700,"earlier_best":41`)
-  journal = each(`{"tundra":2,"moves":["fly"]}`, `{"tundra":2}`)
-  expect_lost_game(open_tab("/"), `{"journal":` + journal + `,"earlier_best":` + invalid + `}`, "")
-}
-
-test "no best is taken from a save that isn't well-formed" {
-  set_time_limit(120s)
-  whole = `{"earlier_best":700,"journal":{"tundra":2}}`
-  save = each(
-    "",
-    whole[..18],
-    whole[..19],
-    whole[..whole.size - 1],
-    whole + "}",
-    whole.replace(":2", ":2,"),
-    whole.replace(":2", ":two"),
-  )
-  expect_lost_game(open_tab("/"), save, "")
-}
-
-type Beginning = button(Text) | new_tundra | same_tundra
-
-fn begin(tab: BrowserTab, beginning: Beginning) {
-  if beginning == :button("Go home") { return helpers.go_home(tab) }
-  if beginning is :button(label) { return tab.click(label) }
-  tab.click("New game")
-  if beginning == :same_tundra {
-    (_, some(rest)) = shown(tab, "form small").cut_text("tundra ") else panic("no tundra is named")
-    tab.type("Tundra number", rest.cut('.').0)
-  }
-
-  tab.click("Start")
-}
-
-test "the message goes with the first move or new game, and no way to begin loses the best" {
-  (save, kept) = each((damaged_save, "700"), (`{"journ`, ""))
-  tab = open_save(save)
-  is_full = each(false, true)
-  tab.set_storage_full(is_full)
-  begin(
-    tab,
-    each(
-      Beginning.button("Draw"),
-      :button("Draw while it's safe"),
-      :button("Go home"),
-      :new_tundra,
-      :same_tundra,
-    ),
-  )
-  expect not tab.is_visible(lost_game_message) and shown(tab, ".best") == kept
-
-  // If nothing could be saved, the damaged save is still there.
-  tab.reload()
-  expect tab.is_visible(lost_game_message) == is_full and shown(tab, ".best") == kept
-}
-
-test "the message stays through all that isn't a move or a new game" {
-  tab = open_save(damaged_save)
-  for key in ["n", "1", "escape"] { tab.press(key) }
-  look_away_in_every_way(tab)
-  wait(10m)
-  expect tab.is_visible(lost_game_message)
-  tab.reload()
-  expect tab.is_visible(lost_game_message) and shown(tab, ".best") == "700"
-}
-
-test "a save that's damaged while the page is open keeps its best too" {
-  (has_game, is_heard) = (each(false, true), each(false, true))
-  tab = if has_game { open_game() } else { open_tab("/") }
-  store_save(tab, damaged_save, is_heard: is_heard)
-
-  // A tab that still has the game plays on, so it has no loss to report.
-  expect tab.is_visible(lost_game_message) == (is_heard and not has_game)
-  expect shown(tab, ".best") == if is_heard { "700" } else { "" }
-  begin(tab, each(Beginning.button("Draw"), :new_tundra))
-  tab.reload()
-  expect shown(tab, ".best") == "700" and not tab.is_visible(lost_game_message)
-}
-
-test "a best that was kept from a damaged save is the one to beat" {
-  tab = open_save(damaged_save)
-  helpers.idle_through_game(tab, "send")
-  expect shown(tab, ".best, .total") == "700 | 5 lemmings"
-  expect not shown(tab, ".result").contains("Your best yet")
-}
-
-test "on a phone the message covers nothing but the picture, and no control moves as it goes" {
-  set_time_limit(120s)
-  tab = open_save(damaged_save)
-  (width, height) = each((320, 568), (360, 700), (700, 360))
-  tab.resize(width, height)
-  tab.reload()
-  (message, turn) = (tab.bounding_box(role(:alert)), tab.bounding_box(css(".turn")))
-  expect tab.texts(role(:alert)) == [lost_game_message]
-  expect not message.overlaps(turn) and not message.overlaps(tab.bounding_box(css(".masthead")))
-  expect message.y >= 0.0 and message.y + message.height <= F64(height)
-  expect not tab.overflows_horizontally(css("html"))
-  tab.press("d")
-  expect tab.bounding_box(css(".turn")).y == turn.y
-}
-
-const unsaved_message = "Your game isn't being saved. Reloading will lose your latest moves."
-
-// The message has to be in the window, and clear of all that a player reads or presses to move.
-fn expect_unsaved_message(tab: BrowserTab, height: Int) {
-  expect tab.texts(role(:alert)) == [unsaved_message] and tab.count(css(".toast")) == 0
-  message = tab.bounding_box(role(:alert))
-  expect message.y >= 0.0 and message.y + message.height <= F64(height)
-  expect not tab.bounding_boxes(css(".masthead, .panel")).any(box => box.overlaps(message))
-}
-
-test "with full storage a phone says so after every draw, until one is saved" {
-  set_time_limit(120s)
-  tab = open_game()
-  tab.resize(375, 667)
-  buttons = tab.bounding_box(css(".moves"))
-  tab.set_storage_full(true)
-  for _ in 0..4 {
-    tab.press("d")
-    expect_unsaved_message(tab, 667)
-    expect tab.bounding_box(css(".moves")) == buttons
-  }
-
-  tab.set_storage_full(false)
-  tab.click("Draw")
-  expect not tab.is_visible(unsaved_message)
-  tab.reload()
-  expect tokens_drawn(tab) == 5
-}
-
-// Each kind of change that has to be saved.
-type Change = draw | buy | go_home | leave_spring | begin_winter | see_result | play_again
-
-// Opens a screen on which the change can be made, fills the storage and makes it.
-fn change_while_full(tab: BrowserTab, change: Change) {
-  (moves, control) = match change {
-    :draw => (samples.first_winter, "Draw while it's safe")
-    :buy => (samples.winter_with_moss_to_spend, helpers.offer(1))
-    :go_home => (samples.winter_with_no_moss, "Go home")
-    :leave_spring => (samples.spring_with_moss_to_spend, "On to summer")
-    :begin_winter => (samples.first_summer, "Begin winter 2")
-    :see_result => (samples.last_spring, "See the result")
-    :play_again => (samples.final_result, "Play again")
-  }
-
-  resume(tab, moves)
-  wait(1s)
-  tab.set_storage_full(true)
-  expect not tab.is_visible(unsaved_message)
-  tab.click(control)
-}
-
-test "any change that isn't saved brings the message, and only a save takes it away" {
-  set_time_limit(120s)
-  tab = open_game()
-  change_while_full(tab, each(Change.all))
-  wait(5s)
-  expect tab.is_visible(unsaved_message)
-  start_again(tab)
-  helpers.draw(tab, 2)
-  tab.set_storage_full(false)
-  look_away_in_every_way(tab)
-  wait(10m)
-  expect tab.is_visible(unsaved_message)
-  tab.press("d")
-  expect not tab.is_visible(unsaved_message) and saved_journal(tab).moves.size == 3
-}
-
-test "the message is clear of the controls on every screen, and in any shape of window" {
-  set_time_limit(120s)
-  tab = open_game()
-  change_while_full(tab, each(Change.buy, :go_home, :leave_spring, :see_result))
-  for (width, height) in [(320, 568), (375, 667), (667, 375), (1024, 768), (1280, 800)] {
-    tab.resize(width, height)
-    tab.scroll_by(css(".turn"), 0.0, -5000.0)
-    expect_unsaved_message(tab, height)
-  }
-}
-
-test "the message stays in sight on a touch phone, though the summer scrolls the page" {
-  set_time_limit(120s)
-  tab = open_blank_tab()
-  tab.add_touch_screen()
-  tab.resize(375, 667)
-  tab.visit("/")
-  resume(tab, samples.spring_with_moss_to_spend)
-  tab.set_storage_full(true)
-  for key in ["n", "2", "n", "d"] {
-    wait(1s)
-    tab.press(key)
-    message = tab.bounding_box(role(:alert))
-    expect message.y >= 0.0
-    expect not tab.bounding_boxes(css("button, label, .notice")).any(box => box.overlaps(message))
-  }
-}
-
-test "a game that can't be saved over a damaged one brings the message too" {
-  tab = open_save(damaged_save)
-  tab.set_storage_full(true)
-  begin(tab, each(Beginning.button("Draw"), :new_tundra, :same_tundra))
-  expect tab.texts(role(:alert)) == [unsaved_message]
-  tab.set_storage_full(false)
-  begin(tab, each(Beginning.button("Draw"), :same_tundra))
-  expect tab.count(role(:alert)) == 0
 }

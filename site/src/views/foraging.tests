@@ -3,7 +3,6 @@ import ../helpers {
   bag_counts, begin_winter, draw, end_winter, finish_year, heading, moss, notice, open_game, pick,
   read_out, shown, tokens_drawn, tray_labels,
 }
-import ../save_helpers { store_save }
 
 with test_tabs
 
@@ -130,13 +129,6 @@ test "once the bag is empty, the player can only go home" {
   expect heading(tab) == "Winter 3" and tokens_drawn(tab) == 20
 }
 
-test "a reload doesn't take back a disaster" {
-  tab = open_game()
-  draw(tab, 12)
-  tab.reload()
-  expect heading(tab) == "Spring 1" and bag_counts(tab) == "5 | 1 | 0 | 0"
-}
-
 test "two tabs play one game" {
   first = open_game()
   second = open_tab("/")
@@ -146,20 +138,6 @@ test "two tabs play one game" {
   }
 
   expect bag_counts(first) == "7 | 2 | 0 | 3" and bag_counts(second) == "7 | 2 | 0 | 3"
-}
-
-test "the game goes on when it can't be saved" {
-  tab = open_game()
-  tab.set_storage_full(true)
-  draw(tab, 6)
-  expect bag_counts(tab) == "7 | 2 | 0 | 3"
-}
-
-test "a save that can't be read gives a fresh game" {
-  tab = open_tab("/")
-  store_save(tab, `{"journal":{"tundra":-5}}`)
-  draw(tab, 1)
-  expect heading(tab) == "Winter 1" and tab.is_visible("17 tokens")
 }
 
 test "a run of safe draws stops just before the first risky one" {

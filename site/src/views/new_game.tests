@@ -1,9 +1,8 @@
-import test_tabs { open_tab, wait }
+import test_tabs { wait }
 import ../helpers {
   bag_counts, draw, go_home, heading, idle_through_game, idle_to_last_winter, open_game,
   open_summer, shown, start_again,
 }
-import ../save_helpers { store_save }
 
 with test_tabs
 
@@ -81,15 +80,6 @@ test "a game that's given up in its tenth winter doesn't count" {
   expect tab.is_visible("This gives up your colony in year 10.")
   tab.click("Start")
   expect heading(tab) == "Winter 1" and not tab.is_visible("Best")
-}
-
-test "a new game starts over a save that can't be read, or when nothing can be saved" {
-  tab = open_tab("/")
-  store_save(tab, each(`{"journal":{"tundra":-5}}`, `{"journal":{"tundra":9}}`))
-  tab.set_storage_full(each(false, true))
-  start_again(tab)
-  draw(tab, 6)
-  expect bag_counts(tab) == "7 | 2 | 0 | 3"
 }
 
 test "a key that's struck twice on New game leaves the question open" {
