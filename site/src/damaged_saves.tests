@@ -5,7 +5,7 @@ import ./helpers {
   tokens_drawn,
 }
 import ./input_helpers { look_away_in_every_way }
-import ./save_helpers { lost_game_message, open_save, store_save, failed_save_message }
+import ./save_helpers { failed_save_message, lost_game_message, open_save, store_save }
 
 with test_tabs
 

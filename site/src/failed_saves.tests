@@ -3,7 +3,7 @@ import test_tabs { BrowserTab, css, open_blank_tab, role, wait }
 import ./helpers { bag_counts, draw, offer, open_game, start_again, tokens_drawn }
 import ./input_helpers { look_away_in_every_way }
 import ./samples
-import ./save_helpers { resume, saved_journal, failed_save_message }
+import ./save_helpers { failed_save_message, resume, saved_journal }
 
 with test_tabs
 

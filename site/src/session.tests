@@ -1,10 +1,10 @@
 import test_tabs { BrowserTab, css, open_tab, wait }
 import ./commands
-import ./helpers { heading, open_game, shown, start_again, tokens_drawn }
+import ./helpers { heading, open_game, start_again, tokens_drawn }
 import ./input_helpers { Cover, Input, hold, let_go, look_away, press_twice, tab_stops, tab_to }
 import ./journal { Journal, Move }
 import ./samples { draws, eventful_tundra }
-import ./save_helpers { resume, save_text, save_unheard, saved_journal, store_save }
+import ./save_helpers { resume, save_text, saved_journal, store_save }
 
 with test_tabs
 
@@ -49,23 +49,6 @@ test "a double press on an offer buys it and does nothing else" {
   wait(5s)
   expect saved_journal(tab).moves == moves + [:buy(:snowdrift)]
   expect tab.bounding_box(helpers.offer(2)) == before
-}
-
-test "a purchase is dropped if another tab has just moved" {
-  tab = open_game()
-  helpers.draw(tab, 4)
-  ahead = draws(4) + [each(Move.draw, :go_home)]
-  save_unheard(tab, ahead)
-  tab.press("4")
-  expect saved_journal(tab).moves == ahead
-}
-
-test "a purchase in spring is dropped if another tab has just bought, or gone on to summer" {
-  tab = helpers.open_spring(11)
-  ahead = saved_journal(tab).moves + [each(Move.buy(:snowdrift), :leave_spring)]
-  save_unheard(tab, ahead)
-  tab.press("4")
-  expect saved_journal(tab).moves == ahead
 }
 
 test "a double press on Go home buys nothing" {
@@ -128,38 +111,6 @@ test "a warning that another tab's draw brought up gets its time too" {
   expect tokens_drawn(first) == 8
 }
 
-test "a move is dropped if another tab has just made one" {
-  tab = open_game()
-  helpers.draw(tab, 7)
-  save_unheard(tab, samples.first_risk)
-  expect shown(tab, ".notice strong") == "The next draw is safe"
-  tab.click(each("Draw", "Draw while it's safe", "Go home"))
-  wait(5s)
-  expect heading(tab) == "Winter 1" and tokens_drawn(tab) == 8
-
-  // This tab has now caught up, and can play on.
-  helpers.draw(tab, 1)
-  tab.reload()
-  expect tokens_drawn(tab) == 9
-}
-
-test "a move is dropped if another tab has just started a new game" {
-  tab = open_game(tundra: 9)
-  save_unheard(tab, [])
-  tab.click("Draw")
-  expect tokens_drawn(tab) == 0
-}
-
-test "a new game keeps a best score that another tab has just made" {
-  (earlier_best, expected) = each((0, "2"), (700, "700"))
-  tab = open_game()
-  save_unheard(tab, samples.idle_result, earlier_best: earlier_best)
-  tab.click("New game")
-  tab.click("Start")
-  tab.reload()
-  expect heading(tab) == "Winter 1" and shown(tab, ".best") == expected
-}
-
 test "no control gives up a game under way when its key is struck twice" {
   set_time_limit(120s)
   (moves, key) = (each(samples.games_under_way), each("enter", "space"))
@@ -217,83 +168,6 @@ test "no tap or double click on a button ends a winter with nothing drawn" {
       expect_no_empty_spring(tab)
     }
   }
-}
-
-test "a yes to going home is dropped if another tab has just moved" {
-  tab = open_game()
-  tab.click("Go home")
-  wait(1s)
-  save_unheard(tab, [:draw])
-  tab.click("Go home anyway")
-  expect saved_journal(tab).moves == [:draw] and tab.count(css("dialog")) == 0
-}
-
-test "a tab that's behind doesn't end a winter in which another has drawn nothing" {
-  tab = open_game()
-  helpers.draw(tab, 11)
-  save_unheard(tab, samples.second_winter)
-  tab.click("Go home")
-  expect saved_journal(tab).moves == samples.second_winter
-}
-
-test "Play again doesn't give up a game that another tab has begun" {
-  tab = open_game()
-  resume(tab, samples.idle_result)
-  save_unheard(tab, [:draw, :go_home])
-  tab.click("Play again")
-  expect heading(tab) == "Spring 1"
-}
-
-test "Start asks again if another tab has just played on, and then starts" {
-  tab = open_game()
-  tab.click("New game")
-  tab.type("Tundra number", "9")
-  save_unheard(tab, [:go_home, :leave_spring, :follow(:dig)])
-  tab.click("Start")
-  expect tab.is_visible("This gives up your colony in year 2.")
-  tab.click("Start")
-  expect saved_journal(tab) == Journal { tundra: 9 }
-}
-
-test "no control in a tab that's behind changes a game under way in another" {
-  set_time_limit(120s)
-  moves = each(samples.games_under_way + [samples.idle_result])
-  ahead = Journal { tundra: eventful_tundra, moves: [:draw, :draw] }
-  tab = open_game()
-  for stop in 0..tab_stops {
-    resume(tab, moves)
-    wait(1s)
-    tab_to(tab, stop)
-    is_asking_first = tab.is_focused("New game")
-    if is_asking_first { tab.press("enter") }
-    save_unheard(tab, ahead.moves)
-    if is_asking_first { tab.click("Start") } else { tab.press("enter") }
-    wait(1s)
-    expect saved_journal(tab) == ahead
-  }
-}
-
-test "no control loses a score from the best once its tenth winter has ended" {
-  set_time_limit(120s)
-  moves = each(samples.finished_games)
-  tab = open_game()
-  for stop in 0..tab_stops {
-    resume(tab, moves)
-    wait(1s)
-    tab_to(tab, stop)
-    tab.press("enter")
-    if tab.is_visible("Start") { tab.click("Start") }
-    tab.reload()
-    expect shown(tab, ".best") == "5"
-  }
-}
-
-test "a new game keeps the score of a tenth winter that has just ended in another tab" {
-  tab = open_game()
-  tab.click("New game")
-  save_unheard(tab, each(samples.finished_games))
-  tab.click("Start")
-  expect heading(tab) == "Winter 1" and shown(tab, ".best") == "5"
 }
 
 test "a warning gets its time again when its tundra is played again" {

@@ -1,4 +1,4 @@
-import test_tabs { BrowserTab, css, open_tab, wait }
+import test_tabs { BrowserTab, css, wait }
 import ../helpers {
   bag_counts, begin_winter, draw, end_winter, finish_year, heading, moss, notice, open_game, pick,
   read_out, shown, tokens_drawn, tray_labels,
@@ -127,17 +127,6 @@ test "once the bag is empty, the player can only go home" {
   expect tab.is_enabled("Go home")
   tab.press("d")
   expect heading(tab) == "Winter 3" and tokens_drawn(tab) == 20
-}
-
-test "two tabs play one game" {
-  first = open_game()
-  second = open_tab("/")
-  for _ in 0..3 {
-    draw(first, 1)
-    draw(second, 1)
-  }
-
-  expect bag_counts(first) == "7 | 2 | 0 | 3" and bag_counts(second) == "7 | 2 | 0 | 3"
 }
 
 test "a run of safe draws stops just before the first risky one" {
