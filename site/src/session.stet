@@ -6,7 +6,7 @@ import ./save { saved_game }
 import ./summer { Plan }
 import ./waits
 
-const time_between_draws = 220ms
+pub const time_between_draws = 220ms
 
 var first_tundra = random_tundra()
 
