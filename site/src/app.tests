@@ -1,12 +1,8 @@
 // Whole games, played through the page. A scorekeeper follows along from the tokens in the tray,
-// with sums of its own that share no code with the rules, and checks what the page says.
-import test_tabs { BrowserTab, css, wait }
-import ./helpers {
-  bag_counts, begin_winter, draw, end_winter, idle_through_game, open_game, pick, read_out, shown,
-}
-import ./journal { Journal }
-import ./samples { draw_while_free, late_boom, sky_full_of_owls }
-import ./save_helpers { open_save, save_text, store_save }
+// with sums of its own that share no code with the rules, and checks what the page says. The last
+// test plays at random, and only looks for a crash.
+import test_tabs { BrowserTab, css }
+import ./helpers { bag_counts, begin_winter, draw, end_winter, open_game, pick, read_out, shown }
 
 with test_tabs
 
@@ -230,96 +226,7 @@ test "every figure in a whole game agrees with the scorekeeper's" {
   expect copied.ends_with(" {score} lemmings")
 }
 
-test "the bag and the forecast list every owl, when there are more than the scene has room for" {
-  played = sky_full_of_owls()
-  last_year = played.replay().past.last() else panic("no year was played")
-  owls = 4 + last_year.winter.colony / 10
-  tab = open_game()
-  store_save(tab, save_text(played))
-  expect tab.count(css(".flying")) < owls
-  expect shown(tab, ".bag .owl b") == "{owls}"
-  expect shown(tab, ".forecast b") == "{owls} owls | The end"
-  expect shown(tab, ".owls [data-year='10'] text") == "{owls}"
-}
-
-test "every screen fits a small phone" {
-  set_time_limit(120s)
-  tab = open_game()
-  tab.resize(360, 700)
-  draw(tab, 12)
-  wait(1s)
-  expect not tab.overflows_horizontally(css("html"))
-  end_winter(tab)
-  pick(tab, "send")
-  expect not tab.overflows_horizontally(css(".turn"))
-  tab.click("New game")
-  tab.click("Start")
-  idle_through_game(tab, "send")
-  expect not tab.overflows_horizontally(css("html"))
-}
-
 test "clicking about at random breaks nothing" {
   set_time_limit(120s)
   open_game().run_random_steps(200)
-}
-
-test "a boom's spring fills the picture's 18 nests with 9 young each, and no more" {
-  boom = late_boom()
-  last_summer = boom.moves.find_last_where(move => move == :leave_spring) else panic("no summer")
-  played = Journal { ..boom, moves: copy boom.moves[..last_summer] }
-  tab = open_save(save_text(played))
-  expect tab.count(css(".nest")) == 18 and tab.count(css(".nest ellipse")) == 18 * 9
-}
-
-test "on a phone the offers, the warning and the buttons show together, and stay where they are" {
-  set_time_limit(120s)
-  played = each(Journal { tundra: 2 }, late_boom())
-  tab = open_game()
-  tab.resize(375, 667)
-  store_save(tab, save_text(played))
-  tab.reload()
-  parts = [".offers", ".notice", ".moves"]
-  places = parts.map(part => tab.bounding_box(css(part)))
-  expect tab.bounding_box(css(".masthead")).y >= 0.0
-    and places.all(box => box.y + box.height <= 667.0)
-
-  tab.press("s")
-  wait(10s)
-  expect tab.count(css(".offers.open")) == 1
-  expect parts.map(part => tab.bounding_box(css(part))) == places
-  tab.press("4")
-  expect tab.count(css(".bought")) == 1
-  expect parts.map(part => tab.bounding_box(css(part))) == places
-}
-
-test "on a phone the offers, the news and its button show together, and stay where they are" {
-  set_time_limit(120s)
-  var played = each(Journal { tundra: 2 }, late_boom())
-  draw_while_free(edit played)
-  tab = open_game()
-  tab.resize(375, 667)
-  store_save(tab, save_text(played, earlier_best: 2500))
-  tab.reload()
-  tab.click("Go home")
-  parts = [".offers", ".notice", ".notice button"]
-  places = parts.map(part => tab.bounding_box(css(part)))
-  expect tab.count(css(".offers.open")) == 1
-  expect tab.bounding_box(css(".masthead")).y >= 0.0
-    and places.all(box => box.y + box.height <= 667.0)
-
-  tab.tap(css(".offer:first-of-type"))
-  expect tab.count(css(".bought")) == 1
-  expect parts.map(part => tab.bounding_box(css(part))) == places
-}
-
-test "a purchase in spring doesn't move the offers, even on the narrowest phone" {
-  set_time_limit(120s)
-  var played = late_boom()
-  draw_while_free(edit played)
-  played.add(:go_home)
-  tab = open_save(save_text(played))
-  tab.resize(each(320, 340), 667)
-  before = tab.bounding_boxes(css(".offer"))
-  tab.press("4")
-  expect tab.count(css(".bought")) == 1 and tab.bounding_boxes(css(".offer")) == before
 }

@@ -9,7 +9,9 @@ import ./save { Saved }
 const save_key = "lemming-year"
 
 pub const lost_game_message = "Your saved game couldn't be read, so this is a new one."
-pub const failed_save_message = "Your game isn't being saved. Reloading will lose your latest moves."
+
+pub const failed_save_message =
+  "Your game isn't being saved. Reloading will lose your latest moves."
 
 pub fn save_text(take journal: Journal, earlier_best: Size = 0) -> Text {
   json.encode(Saved { journal, earlier_best })

@@ -5,7 +5,8 @@ import ../journal { Journal, Move, Tundra }
 import ../helpers {
   begin_winter, draw, end_winter, open_game, open_spring, open_summer, pick, shown,
 }
-import ../save_helpers { save_text, store_save }
+import ../samples { late_boom, sky_full_of_owls }
+import ../save_helpers { open_save, save_text, store_save }
 
 test "the scene has the owls that are in the bag, those that are out, and the nests"
     with test_tabs {
@@ -39,6 +40,27 @@ test "a colony that shrinks keeps its nests through the spring" with test_tabs {
   draw(tab, draws)
   tab.press("h")
   expect tab.is_visible("Spring 1") and broods(tab) == [young, young, young]
+}
+
+test "a boom's spring fills the picture's 18 nests with 9 young each, and no more" with test_tabs {
+  boom = late_boom()
+  last_summer = boom.moves.find_last_where(move => move == :leave_spring) else panic("no summer")
+  played = Journal { ..boom, moves: copy boom.moves[..last_summer] }
+  tab = open_save(save_text(played))
+  expect tab.count(css(".nest")) == 18 and tab.count(css(".nest ellipse")) == 18 * 9
+}
+
+test "the bag and the forecast list every owl, when there are more than the scene has room for"
+    with test_tabs {
+  played = sky_full_of_owls()
+  last_year = played.replay().past.last() else panic("no year was played")
+  owls = 4 + last_year.winter.colony / 10
+  tab = open_game()
+  store_save(tab, save_text(played))
+  expect tab.count(css(".flying")) < owls
+  expect shown(tab, ".bag .owl b") == "{owls}"
+  expect shown(tab, ".forecast b") == "{owls} owls | The end"
+  expect shown(tab, ".owls [data-year='10'] text") == "{owls}"
 }
 
 fn walkers_and_nests(tab: BrowserTab) -> (Int, Int) {
