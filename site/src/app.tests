@@ -6,38 +6,49 @@ import ./helpers { bag_counts, begin_winter, draw, end_winter, open_game, pick, 
 
 with test_tabs
 
-const token_names: List<Text> = [
-  "sprig", "cushion", "tunnel", "owl", "cloudberry", "root", "larder", "snowdrift",
-]
+// The scorekeeper's own kinds of token, in the order in which the page lists them.
+table Kind   | in_first_bag: Int | is_find: Bool {
+  sprig      | 10                | false
+  cushion    | 3                 | false
+  tunnel     | 1                 | false
+  owl        | 4                 | false
+  cloudberry | 0                 | true
+  root       | 0                 | true
+  larder     | 0                 | true
+  snowdrift  | 0                 | true
+}
+
+fn kind_in(label: Str) -> Kind {
+  Kind.all.first_where(kind => label.lower_ascii().contains(kind.name)) else panic("unknown token")
+}
+
+// The find that the scorekeeper wants next. It takes the second offer and the first by turns.
+type Purchase { price: Int = 3, is_second_offer: Bool = true }
 
 type Buying = nothing | in_winter | in_spring
 
 type Scorekeeper {
   buying: Buying,
-  price: Int = 3,
+  next_purchase: Purchase = Purchase {},
   colony: Int = 18,
   sent: Int = 0,
-  packed: List<Int> = [10, 3, 1, 4, 0, 0, 0, 0],
+  packed: Map<Kind, Int> = Map.of(Kind.all, kind => (kind, kind.in_first_bag)),
   ledger: List<Text> = [],
   springs: List<Text> = [],
   owls: List<Text> = [],
 }
 
-// The scorekeeper's count of one winter. `left` is in the order of `token_names`.
+// The scorekeeper's count of one winter.
 type Tally {
   autumn: Int,
-  packed: List<Int>,
-  left: List<Int>,
+  packed: Map<Kind, Int>,
+  left: Map<Kind, Int>,
   moss: Int = 0,
   stored: Int = 0,
   spent: Int = 0,
   find: Text = "None",
   out: Int = 0,
   unused: Int = 0,
-}
-
-fn kind_in(label: Str) -> Int {
-  token_names.find_where(name => label.lower_ascii().contains(name)) else panic("unknown token")
 }
 
 fn Tally.nests(self) -> Int { (@autumn + 5) / 6 }
@@ -51,22 +62,27 @@ fn Tally.draw_and_count(edit self, tab: BrowserTab) {
   draw(tab, 1)
   label = tab.attribute(css(".tray li:last-child"), "aria-label") else panic("nothing was drawn")
   (kind, held) = (kind_in(label), @moss)
-  expect (label == "Canceled owl") == (token_names[kind] == "owl" and @unused > 0)
+  expect (label == "Canceled owl") == (kind == :owl and @unused > 0)
   @left[kind] -= 1
-  match token_names[kind] {
-    "sprig" => @moss += 1
-    "cushion" => @moss += 2
-    "tunnel" => @unused += 1
-    "owl" if @unused > 0 => @unused -= 1
-    "owl" => @out += 1
-    "cloudberry" => @moss += 1 + 2 * @out
-    "root" => @moss += 1 + @packed[2] - @left[2]
-    "larder" => (@moss, @stored) = (held + 1, held + 1)
-    _ if @out > 0 => (@moss, @out, @left[3]) = (held + 1, @out - 1, @left[3] + 1)
-    else => @moss += 1
+  match kind {
+    :sprig => @moss += 1
+    :cushion => @moss += 2
+    :tunnel => @unused += 1
+    :owl if @unused > 0 => @unused -= 1
+    :owl => @out += 1
+    :cloudberry => @moss += 1 + 2 * @out
+    :root => @moss += 1 + @packed[:tunnel] - @left[:tunnel]
+    :larder => (@moss, @stored) = (held + 1, held + 1)
+    :snowdrift => {
+      @moss += 1
+      if @out > 0 {
+        @out -= 1
+        @left[:owl] += 1
+      }
+    }
   }
 
-  if kind > 3 {
+  if kind.is_find {
     expect label.ends_with(", {@moss - held} moss")
       and shown(tab, ".tray li:last-child b") == "+{@moss - held}"
   }
@@ -77,18 +93,20 @@ fn Tally.draw_and_count(edit self, tab: BrowserTab) {
   expect said.size == said_before.size
   expect said.any(
     text => not said_before.has(text)
-      and text.lower_ascii().contains(token_names[kind])
+      and text.lower_ascii().contains(kind.name)
       and text.contains("You hold {kept} moss")
   )
 }
 
 // `preview` is what the offers should say before the colony that the purchase would leave.
-fn Tally.buy_if_able(edit self, tab: BrowserTab, price: Int, preview: Str) {
+fn Tally.buy_if_able(edit self, tab: BrowserTab, wanted: Purchase, preview: Str) {
+  price = wanted.price
   can_buy = @spent == 0 and price <= if @out == 3 { @stored } else { @moss }
   expect tab.count(css(".offers.open")) == Int(can_buy)
   if not can_buy { return }
 
-  @find = tab.texts(css(".offer strong"))[price / 2 % 2]
+  [first, second] = tab.texts(css(".offer strong")) else panic("there aren't two offers")
+  @find = if wanted.is_second_offer { second } else { first }
   for _ in 0..price {
     if @stored == @moss or @out == 3 { @stored -= 1 }
     @moss -= 1
@@ -102,9 +120,9 @@ fn Tally.buy_if_able(edit self, tab: BrowserTab, price: Int, preview: Str) {
 }
 
 fn Tally.check_counts(self, tab: BrowserTab) {
-  listed = [0, 1, 2, 3, 4, 5, 6, 7].filter(kind => kind < 4 or @packed[kind] > 0)
+  listed = Kind.all.filter(kind => not kind.is_find or @packed[kind] > 0)
   expect bag_counts(tab) == listed.map(kind => "{@left[kind]}").join(" | ")
-  expect shown(tab, ".stored") == if @packed[6] > 0 { "({@stored} stored)" } else { "" }
+  expect shown(tab, ".stored") == if @packed[:larder] > 0 { "({@stored} stored)" } else { "" }
   var to_hold = 0
   while @nests() * (2 + to_hold) < @autumn { to_hold += 1 }
   change = if @spring() < @autumn { "−{@autumn - @spring()}" } else { "+{@spring() - @autumn}" }
@@ -120,23 +138,23 @@ fn Tally.check_warning(self, tab: BrowserTab) {
   spare = 2 - @out + @unused
   tunnels = @unused.with_noun("unused tunnel", "unused tunnels")
   expect detail.starts_with("{@out.with_noun("owl", "owls")} out, {tunnels}.")
-  if @left[3] <= spare {
+  if @left[:owl] <= spare {
     expect headline == "All clear" and button == "Draw"
   } else if spare > 0 {
     expect headline == "The next draw is safe" and button == "Draw"
     expect detail.contains("You can survive {spare} more")
   } else {
-    expect headline.starts_with("{@left[3]} in {@left.sum()} chance of disaster")
+    expect headline.starts_with("{@left[:owl]} in {@left.values().sum()} chance of disaster")
     expect detail.contains("leaves you with {(2 + @stored) * @nests()} lemmings.")
       and button == "Risk a draw"
   }
 }
 
-// Draws so many tokens, whatever the risk. Given a price, it buys a find as soon as it can.
-fn Tally.gather(edit self, tab: BrowserTab, draws: Int, price: Int?) {
+// Draws so many tokens, whatever the risk. It buys any find that's wanted as soon as it can.
+fn Tally.gather(edit self, tab: BrowserTab, draws: Int, wanted: Purchase?) {
   @check_counts(tab)
   for _ in 0..draws {
-    if price is some(cost) { @buy_if_able(tab, cost, "Going home then gives") }
+    if wanted is some(purchase) { @buy_if_able(tab, purchase, "Going home then gives") }
     @check_warning(tab)
     @draw_and_count(tab)
     @check_counts(tab)
@@ -145,23 +163,23 @@ fn Tally.gather(edit self, tab: BrowserTab, draws: Int, price: Int?) {
 }
 
 fn Scorekeeper.play_winter(edit self, tab: BrowserTab, year: Int) {
-  (autumn, owls) = (@colony, @packed[3])
+  (autumn, owls) = (@colony, @packed[:owl])
   coming = if year < 10 { "{4 + autumn / 10} owls" } else { "The end" }
   expect shown(tab, ".forecast b") == "{owls} owls | {coming}"
   var tally = Tally { autumn, packed: @packed, left: @packed }
   tally.gather(
     tab,
     if @buying == :nothing { 9 } else { 14 },
-    if @buying == :in_winter and year < 10 { @price } else { none },
+    if @buying == :in_winter and year < 10 { @next_purchase } else { none },
   )
   if @buying == :in_spring and year < 10 {
     if tally.out < 3 { tab.click("Go home") }
-    tally.buy_if_able(tab, @price, "The colony would then be")
+    tally.buy_if_able(tab, @next_purchase, "The colony would then be")
   }
 
   end_winter(tab)
   @colony = tally.spring()
-  @packed[3] = 4 + autumn / 10
+  @packed[:owl] = 4 + autumn / 10
   (lost, fed) = if tally.out == 3 {
     ("{tally.moss - tally.stored} lost", tally.stored)
   } else {
@@ -172,7 +190,8 @@ fn Scorekeeper.play_winter(edit self, tab: BrowserTab, year: Int) {
   @ledger.extend([lost, "{fed}", "{@colony}", tally.find])
   if tally.spent > 0 {
     @packed[kind_in(tally.find)] += 1
-    @price += 2
+    @next_purchase.price += 2
+    @next_purchase.is_second_offer = not @next_purchase.is_second_offer
   }
 
   @springs.push("{@colony}")
@@ -185,16 +204,16 @@ fn Scorekeeper.play_summer(edit self, tab: BrowserTab, year: Int) {
     leavers = (@colony + 1) / 2
     @colony -= leavers
     @sent += leavers
-    @packed[1] += 1
+    @packed[:cushion] += 1
     @ledger.push("Sent {leavers} away")
   } else if year % 3 == 1 {
     pick(tab, "dig")
-    @packed[2] += 1
+    @packed[:tunnel] += 1
     @ledger.push("Dug")
   } else {
     pick(tab, "breed")
     @colony *= 2
-    @packed[0] -= 1
+    @packed[:sprig] -= 1
     @ledger.push("Bred")
   }
 
@@ -212,7 +231,7 @@ test "every figure in a whole game agrees with the scorekeeper's" {
     if year < 10 { keeper.play_summer(tab, year) } else { keeper.ledger.push("The end") }
   }
 
-  expect (keeper.price > 3) == (buying != :nothing)
+  expect (keeper.next_purchase.price > 3) == (buying != :nothing)
   score = keeper.sent + keeper.colony
   expect shown(tab, ".total") == "{score} lemmings"
   expect shown(tab, ".parts") == "{keeper.sent} sent away + {keeper.colony} at home"
