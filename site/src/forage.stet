@@ -92,10 +92,6 @@ pub fn gain_from(token: Token, owls_out: Size, tunnels_drawn: Size) -> Size {
   }
 }
 
-pub fn Forage.used_tunnels(self) -> Int { @taken(:tunnel) - @unused_tunnels }
-
-fn Forage.taken(self, token: Token) -> Int { @packed.count(token) - @bag.count(token) }
-
 pub fn Forage.draw(edit self, pick: Int) {
   require @can_draw() and 0 <= pick < @bag.total()
   spec picked = old @bag.token_at(pick)
@@ -115,7 +111,7 @@ pub fn Forage.draw(edit self, pick: Int) {
   claim @stored == if picked == :larder { @moss() } else { old @stored }
   claim @bought == old @bought and @spent == old @spent
 
-  tunnels_drawn = @taken(:tunnel)
+  tunnels_drawn = @packed.tunnels - @bag.tunnels
   token = @bag.remove_at(pick)
   @drawn.push(token)
   gain = gain_from(token, @owls_out, tunnels_drawn)

@@ -1,6 +1,11 @@
 import ./bag { Token }
 import ./outlook { safe_moss }
 
+// Unlike `draw_tokens`, this goes through the game's own draw, so that a disaster ends the winter.
+fn Game.draw_all(edit self, tokens: [Token]) {
+  for token in tokens { @draw(@winter.forage.bag.first_pick(token)) }
+}
+
 fn Game.spend_winter(edit self, tokens: [Token]) {
   @draw_all(tokens)
   if @season == :winter { @go_home() }
@@ -26,7 +31,7 @@ test "a boom brings its owls a year later, and they go a year after the colony d
 
 test "a third owl brings the spring at once" {
   var game = Game()
-  for _ in 0..3 { game.draw(game.winter.forage.bag.first_pick(:owl)) }
+  game.draw_all([:owl, :owl, :owl])
   expect game.season == :spring and game.colony() == 6 and not game.can_draw()
 }
 
@@ -51,10 +56,6 @@ test "the luckiest game there is doesn't overflow" {
   }
 
   expect game.score() > 20_000_000
-}
-
-fn Game.draw_all(edit self, tokens: [Token]) {
-  for token in tokens { @draw(@winter.forage.bag.first_pick(token)) }
 }
 
 // The start of a second winter, with 18 lemmings.

@@ -103,15 +103,25 @@ test "a tundra goes on giving the draws that it always has" {
     == "sosccc scstso ostoos osstot stssts oststo ssooct ssttto ssctso ssotso"
 }
 
-// Takes a risk in each odd year, and follows each plan in turn.
-fn bold_score(tundra: Tundra) -> Int {
+fn make_if_allowed(move: Move, edit game: Game, tundra: Tundra) {
+  if is_allowed(move, game, tundra) { make(move, edit game, tundra) }
+}
+
+// Takes a risk in each odd year, and follows each plan in turn. A player who buys does so as soon
+// as they can, in two years of three.
+fn bold_score(tundra: Tundra, buys: Bool) -> Int {
   var game = Game()
   for year in 1..=10 {
-    while game.has_free_draw() { make(:draw, edit game, tundra) }
-    if year % 2 == 1 and game.can_draw() { make(:draw, edit game, tundra) }
+    purchase = Move.buy(pair_for(tundra, year)[year % 2])
+    while game.has_free_draw() {
+      make(:draw, edit game, tundra)
+      if buys and year % 3 > 0 { make_if_allowed(purchase, edit game, tundra) }
+    }
+
+    if year % 2 == 1 { make_if_allowed(:draw, edit game, tundra) }
     plans: List<Plan> = [:send(game.winter.spring_colony() / 2 - 1), :dig, :breed]
     for move in [Move.go_home, :leave_spring, :follow(plans[year % 3]), :follow(:dig)] {
-      if is_allowed(move, game, tundra) { make(move, edit game, tundra) }
+      make_if_allowed(move, edit game, tundra)
     }
   }
 
@@ -120,8 +130,14 @@ fn bold_score(tundra: Tundra) -> Int {
 
 // These were recorded from the last version that had no finds.
 test "a game with no purchase goes on giving the score that it always has" {
-  scores = List.filled_by(1000, i => bold_score(i + 1))
+  scores = List.filled_by(1000, i => bold_score(i + 1, buys: false))
   expect scores[..8] == [194, 278, 149, 133, 133, 94, 43, 74] and scores.sum() == 169_669
+}
+
+// These were recorded from the last version in which nothing could be bought in spring.
+test "a game whose purchases are all in winter goes on giving the score that it always has" {
+  scores = List.filled_by(1000, i => bold_score(i + 1, buys: true))
+  expect scores[..8] == [241, 270, 170, 169, 105, 221, 281, 117] and scores.sum() == 183_853
 }
 
 test "only a find that's on offer can be bought, once a winter and by a player who can pay" {
@@ -144,32 +160,6 @@ test "a purchase leaves the winter's coming draws alone" (tundra: Tundra) {
   }
 
   expect buyer.replay().winter.forage.drawn == plain.replay().winter.forage.drawn
-}
-
-// Buys a find as soon as it can in two years of three, and takes a risk in each odd year.
-fn buyers_score(tundra: Tundra) -> Int {
-  var game = Game()
-  for year in 1..=10 {
-    purchase = Move.buy(pair_for(tundra, year)[year % 2])
-    while game.has_free_draw() {
-      make(:draw, edit game, tundra)
-      if year % 3 > 0 and is_allowed(purchase, game, tundra) { make(purchase, edit game, tundra) }
-    }
-
-    if year % 2 == 1 and game.can_draw() { make(:draw, edit game, tundra) }
-    plans: List<Plan> = [:send(game.winter.spring_colony() / 2 - 1), :dig, :breed]
-    for move in [Move.go_home, :leave_spring, :follow(plans[year % 3]), :follow(:dig)] {
-      if is_allowed(move, game, tundra) { make(move, edit game, tundra) }
-    }
-  }
-
-  game.score()
-}
-
-// These were recorded from the last version in which nothing could be bought in spring.
-test "a game whose purchases are all in winter goes on giving the score that it always has" {
-  scores = List.filled_by(1000, i => buyers_score(i + 1))
-  expect scores[..8] == [241, 270, 170, 169, 105, 221, 281, 117] and scores.sum() == 183_853
 }
 
 test "buying in spring gives the same game as buying just before going home" (

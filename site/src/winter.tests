@@ -1,18 +1,18 @@
 import ./bag { Bag, Token }
+import ./draw_helpers { after_drawing }
+
+const packed = Bag {
+  sprigs: 5,
+  cushions: 3,
+  tunnels: 1,
+  owls: 4,
+  cloudberries: 3,
+  roots: 1,
+  larders: 1,
+}
 
 fn winter_of(colony: Colony, tokens: [Token]) -> Winter {
-  var forage = Forage(Bag {
-    sprigs: 5,
-    cushions: 3,
-    tunnels: 1,
-    owls: 4,
-    cloudberries: 3,
-    roots: 1,
-    larders: 1,
-  })
-
-  for token in tokens { forage.draw(forage.bag.first_pick(token)) }
-  Winter { colony, forage }
+  Winter { colony, forage: after_drawing(packed, tokens) }
 }
 
 expect [2, 6, 7, 18].map(colony => nests_for(colony)) == [1, 1, 2, 3]

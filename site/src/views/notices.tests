@@ -1,8 +1,9 @@
 import ../bag { Bag, Token }
+import ../draw_helpers { after_drawing, draw_tokens }
 import ../forage { Forage }
 
 fn draw(edit now: Winter, token: Token, times: Int) {
-  for _ in 0..times { now.forage.draw(now.forage.bag.first_pick(token)) }
+  draw_tokens(edit now.forage, List.filled(times, token))
 }
 
 fn winter_with(
@@ -107,9 +108,7 @@ test "the spring's news tells a fall, a hold and a rise apart" {
 }
 
 fn later_winter(packed: Bag, tokens: [Token]) -> Winter {
-  var now = Winter { colony: 18, forage: Forage(packed) }
-  for token in tokens { draw(edit now, token, 1) }
-  now
+  Winter { colony: 18, forage: after_drawing(packed, tokens) }
 }
 
 const later_bag = Bag { sprigs: 10, cushions: 3, tunnels: 1, owls: 5 }

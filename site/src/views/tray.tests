@@ -1,4 +1,5 @@
 import ../bag { Bag }
+import ../draw_helpers { used_tunnels }
 
 test "each owl strikes out the earliest tunnel that's still unused" {
   spent = spent_positions([:owl, :tunnel, :tunnel, :sprig, :tunnel, :owl, :owl])
@@ -18,5 +19,5 @@ test "the tray's marks agree with the rules, in any winter" (picks: List<u8>) {
   }
 
   expect returned_positions(forage.drawn).size == forage.returned_owls
-  expect spent_positions(forage.drawn).size == 2 * forage.used_tunnels()
+  expect spent_positions(forage.drawn).size == 2 * used_tunnels(forage)
 }
