@@ -43,7 +43,7 @@ type Tally {
   autumn: Int,
   packed: Map<Kind, Int>,
   left: Map<Kind, Int>,
-  moss: Int = 0,
+  unspent: Int = 0,
   stored: Int = 0,
   spent: Int = 0,
   find: Text = "None",
@@ -53,28 +53,30 @@ type Tally {
 
 fn Tally.nests(self) -> Int { (@autumn + 5) / 6 }
 
-fn Tally.spring(self) -> Int {
-  @nests() * if @out == 3 { 2 + @stored } else { 2 + @moss }
+fn Tally.held(self) -> Int {
+  if @out == 3 { @stored } else { @unspent }
 }
+
+fn Tally.spring(self) -> Int { @nests() * (2 + @held()) }
 
 fn Tally.draw_and_count(edit self, tab: BrowserTab) {
   said_before = read_out(tab)
   draw(tab, 1)
   label = tab.attribute(css(".tray li:last-child"), "aria-label") else panic("nothing was drawn")
-  (kind, held) = (kind_in(label), @moss)
+  (kind, before) = (kind_in(label), @unspent)
   expect (label == "Canceled owl") == (kind == :owl and @unused > 0)
   @left[kind] -= 1
   match kind {
-    :sprig => @moss += 1
-    :cushion => @moss += 2
+    :sprig => @unspent += 1
+    :cushion => @unspent += 2
     :tunnel => @unused += 1
     :owl if @unused > 0 => @unused -= 1
     :owl => @out += 1
-    :cloudberry => @moss += 1 + 2 * @out
-    :root => @moss += 1 + @packed[:tunnel] - @left[:tunnel]
-    :larder => (@moss, @stored) = (held + 1, held + 1)
+    :cloudberry => @unspent += 1 + 2 * @out
+    :root => @unspent += 1 + @packed[:tunnel] - @left[:tunnel]
+    :larder => (@unspent, @stored) = (before + 1, before + 1)
     :snowdrift => {
-      @moss += 1
+      @unspent += 1
       if @out > 0 {
         @out -= 1
         @left[:owl] += 1
@@ -83,33 +85,32 @@ fn Tally.draw_and_count(edit self, tab: BrowserTab) {
   }
 
   if kind.is_find {
-    expect label.ends_with(", {@moss - held} moss")
-      and shown(tab, ".tray li:last-child b") == "+{@moss - held}"
+    expect label.ends_with(", {@unspent - before} moss")
+      and shown(tab, ".tray li:last-child b") == "+{@unspent - before}"
   }
 
   // A screen reader only speaks when a text that was already there changes.
   said = read_out(tab)
-  kept = if @out == 3 { @stored } else { @moss }
   expect said.size == said_before.size
   expect said.any(
     text => not said_before.has(text)
       and text.lower_ascii().contains(kind.name)
-      and text.contains("You hold {kept} moss")
+      and text.contains("You hold {@held()} moss")
   )
 }
 
 // `preview` is what the offers should say before the colony that the purchase would leave.
 fn Tally.buy_if_able(edit self, tab: BrowserTab, wanted: Purchase, preview: Str) {
   price = wanted.price
-  can_buy = @spent == 0 and price <= if @out == 3 { @stored } else { @moss }
+  can_buy = @spent == 0 and price <= @held()
   expect tab.count(css(".offers.open")) == Int(can_buy)
   if not can_buy { return }
 
   [first, second] = tab.texts(css(".offer strong")) else panic("there aren't two offers")
   @find = if wanted.is_second_offer { second } else { first }
   for _ in 0..price {
-    if @stored == @moss or @out == 3 { @stored -= 1 }
-    @moss -= 1
+    if @stored == @unspent or @out == 3 { @stored -= 1 }
+    @unspent -= 1
   }
 
   expect shown(tab, ".offers p") == "Buy one for {price} moss. {preview} {@spring()}."
@@ -123,11 +124,11 @@ fn Tally.check_counts(self, tab: BrowserTab) {
   listed = Kind.all.filter(kind => not kind.is_find or @packed[kind] > 0)
   expect bag_counts(tab) == listed.map(kind => "{@left[kind]}").join(" | ")
   expect shown(tab, ".stored") == if @packed[:larder] > 0 { "({@stored} stored)" } else { "" }
-  var to_hold = 0
-  while @nests() * (2 + to_hold) < @autumn { to_hold += 1 }
+  var to_break_even = 0
+  while @nests() * (2 + to_break_even) < @autumn { to_break_even += 1 }
   change = if @spring() < @autumn { "−{@autumn - @spring()}" } else { "+{@spring() - @autumn}" }
   expect shown(tab, ".turn dd")
-    == "{@out} of 3 | {@unused} | {@moss} ({to_hold} to break even) | {@spring()} ({change})"
+    == "{@out} of 3 | {@unused} | {@unspent} ({to_break_even} to break even) | {@spring()} ({change})"
 }
 
 fn Tally.check_warning(self, tab: BrowserTab) {
@@ -180,14 +181,10 @@ fn Scorekeeper.play_winter(edit self, tab: BrowserTab, year: Int) {
   end_winter(tab)
   @colony = tally.spring()
   @packed[:owl] = 4 + autumn / 10
-  (lost, fed) = if tally.out == 3 {
-    ("{tally.moss - tally.stored} lost", tally.stored)
-  } else {
-    ("0", tally.moss)
-  }
-
-  @ledger.extend(["{year}", "{autumn}", "{owls}", "{tally.moss + tally.spent}", "{tally.spent}"])
-  @ledger.extend([lost, "{fed}", "{@colony}", tally.find])
+  gathered = tally.unspent + tally.spent
+  lost = if tally.out == 3 { "{tally.unspent - tally.stored} lost" } else { "0" }
+  @ledger.extend(["{year}", "{autumn}", "{owls}", "{gathered}", "{tally.spent}"])
+  @ledger.extend([lost, "{tally.held()}", "{@colony}", tally.find])
   if tally.spent > 0 {
     @packed[kind_in(tally.find)] += 1
     @next_purchase.price += 2

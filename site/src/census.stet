@@ -4,17 +4,16 @@ import ./game { Game }
 import ./summer { Plan }
 import ./winter { Winter }
 
-// `spring` is none while the winter lasts, and `plan` is none until its summer is over. `moss` is
-// all that was gathered.
+// `spring` is none while the winter lasts, and `plan` is none until its summer is over.
 pub data Census {
   year: Int,
   autumn: Int,
   owls: Int,
-  moss: Int,
+  gathered: Int,
   find: Find?,
   spent: Int,
   lost: Int,
-  fed: Int,
+  held: Int,
   is_disaster: Bool,
   spring: Int?,
   plan: Plan?,
@@ -24,11 +23,11 @@ spec fn reports(row: Census, year: Int, played: Winter, has_ended: Bool, plan: P
   row.year == year
     and row.autumn == played.colony
     and row.owls == played.forage.packed.owls
-    and row.moss == played.forage.gains.sum()
+    and row.gathered == played.forage.gains.sum()
     and row.find == played.forage.bought
     and row.spent == played.forage.spent
     and row.lost == played.forage.lost()
-    and row.fed == played.forage.fed()
+    and row.held == played.forage.held()
     and row.is_disaster == played.forage.is_disaster()
     and row.plan == plan
     and if has_ended { row.spring == played.spring_colony() } else { row.spring is none }
@@ -60,11 +59,11 @@ fn census_of(counted: Winter, year: Int) -> Census {
     year,
     autumn: counted.colony,
     owls: counted.owls(),
-    moss: counted.forage.gathered,
+    gathered: counted.forage.gathered,
     find: counted.forage.bought,
     spent: counted.forage.spent,
     lost: counted.forage.lost(),
-    fed: counted.forage.fed(),
+    held: counted.forage.held(),
     is_disaster: counted.forage.is_disaster(),
     spring: counted.spring_colony(),
     plan: none,

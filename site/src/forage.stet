@@ -1,4 +1,7 @@
 // One winter's foraging: the tokens drawn so far, and the warning before the next one.
+//
+// All moss that's *gathered* is either *spent* on a find, *lost* in a disaster or *held*. What's
+// held as the winter ends feeds the young, and the *stored* part of it is safe from a disaster.
 import ./bag { Bag, Token }
 import ./finds { Find }
 
@@ -19,7 +22,7 @@ pub type Forage {
   pub readonly owls_out: Size = 0,
   pub readonly returned_owls: Size = 0,
   pub readonly unused_tunnels: Size = 0,
-  // The part of the moss that's safe from a disaster.
+  // The part of the held moss that's safe from a disaster.
   pub readonly stored: Size = 0,
   // The find that has been bought for next winter's bag, and the moss that it cost.
   pub readonly bought: Find? = none,
@@ -64,23 +67,23 @@ pub fn Forage.is_disaster(self) -> Bool {
 
 pub fn Forage.can_draw(self) -> Bool { not @is_disaster() and @bag.total() > 0 }
 
-// The moss that's held, stored or not, and whether or not it gets home.
-pub fn Forage.moss(self) -> Int { @gathered - @spent }
+// The moss that's held or lost. The gauge shows this, so that a disaster's cost stays in sight.
+pub fn Forage.unspent(self) -> Int { @gathered - @spent }
 
 pub fn Forage.lost(self) -> Int {
   // Only a disaster loses moss, and it never loses what's stored.
   claim 0 <= result <= @gains.sum() - @spent - @stored
   claim if not @is_disaster() { result == 0 }
 
-  if @is_disaster() { @moss() - @stored } else { 0 }
+  if @is_disaster() { @unspent() - @stored } else { 0 }
 }
 
 // The moss that feeds the young, if the foraging ends as it stands.
-pub fn Forage.fed(self) -> Int {
-  // Every moss that's gathered is spent, lost in a disaster or fed to the young, and only one.
+pub fn Forage.held(self) -> Int {
+  // Every moss that's gathered is spent, lost in a disaster or held, and only one.
   claim @spent + @lost() + result == @gains.sum() and result >= @stored
 
-  if @is_disaster() { @stored } else { @moss() }
+  if @is_disaster() { @stored } else { @unspent() }
 }
 
 // The moss that a token gives, if it's drawn at such a moment.
@@ -99,8 +102,8 @@ pub fn Forage.draw(edit self, pick: Int) {
   spec returned = Int(picked == :snowdrift and old @owls_out > 0)
   claim @owls_out == old @owls_out + Int(picked == :owl and old @unused_tunnels == 0) - returned
   claim @returned_owls == old @returned_owls + returned
-  claim @moss()
-    == old @moss() + match picked {
+  claim @unspent()
+    == old @unspent() + match picked {
       :tunnel | :owl => 0
       :sprig | :larder | :snowdrift => 1
       :cushion => 2
@@ -108,7 +111,7 @@ pub fn Forage.draw(edit self, pick: Int) {
       :root => 1 + old @drawn.count(it => it == :tunnel)
     }
 
-  claim @stored == if picked == :larder { @moss() } else { old @stored }
+  claim @stored == if picked == :larder { @unspent() } else { old @stored }
   claim @bought == old @bought and @spent == old @spent
 
   tunnels_drawn = @packed.tunnels - @bag.tunnels
@@ -132,14 +135,14 @@ pub fn Forage.draw(edit self, pick: Int) {
 }
 
 pub fn Forage.buy(edit self, find: Find, price: Size) {
-  proved require @bought is none and price <= @fed()
+  proved require @bought is none and price <= @held()
   claim identical(self, Forage { ..old self, bought: find, spent: price, stored: @stored })
 
   // Stored moss is only spent when there's no other, and a disaster leaves no other.
-  spec unstored = if old @is_disaster() { 0 } else { old @moss() - old @stored }
+  spec unstored = if old @is_disaster() { 0 } else { old @unspent() - old @stored }
   claim @stored == old @stored - max(price - unstored, 0)
 
-  @stored = min(@stored, @fed() - price)
+  @stored = min(@stored, @held() - price)
   @bought = find
   @spent = price
 }

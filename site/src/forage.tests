@@ -4,7 +4,7 @@ const full_bag = Bag { sprigs: 5, cushions: 2, tunnels: 2, owls: 4 }
 
 test "a cushion is worth two sprigs" {
   forage = after_drawing(full_bag, [:sprig, :cushion, :owl, :cushion])
-  expect forage.moss() == 5
+  expect forage.unspent() == 5
   expect forage.bag == Bag { sprigs: 4, cushions: 0, tunnels: 2, owls: 3 }
 }
 
@@ -52,5 +52,5 @@ test "a larder stores the moss that's held, and later moss waits for another" {
 
 test "an owl that went back doesn't feed a cloudberry, and can be canceled when it comes again" {
   forage = after_drawing(rich_bag, [:owl, :owl, :snowdrift, :cloudberry, :tunnel, :owl])
-  expect (forage.moss(), forage.owls_out, forage.unused_tunnels, forage.bag.owls) == (4, 1, 0, 2)
+  expect (forage.unspent(), forage.owls_out, forage.unused_tunnels, forage.bag.owls) == (4, 1, 0, 2)
 }

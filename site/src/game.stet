@@ -154,7 +154,7 @@ pub fn Game.price(self) -> Size {
 pub fn Game.can_buy(self) -> Bool {
   spec now = @winter.forage
   spec earlier_finds = @past.count(year => year.winter.forage.bought is not none)
-  spec held = if now.is_disaster() { now.stored } else { now.moss() }
+  spec held = if now.is_disaster() { now.stored } else { now.unspent() }
   claim result
     == ((@season == :winter or @season == :spring)
       and @past.size < 9
@@ -163,7 +163,7 @@ pub fn Game.can_buy(self) -> Bool {
 
   forage = @winter.forage
   is_on_offer = @season is :winter | :spring and @has_offers()
-  is_on_offer and forage.bought is none and forage.fed() >= @price()
+  is_on_offer and forage.bought is none and forage.held() >= @price()
 }
 
 // The colony in spring, if the player buys a find now and draws no more.
@@ -176,17 +176,17 @@ pub fn Game.buy(edit self, find: Find) {
   spec before = old @winter.forage
   spec cost = 3 + 2 * (old @past).count(year => year.winter.forage.bought is not none)
   claim @winter.forage.bought == find and @winter.forage.spent == cost
-  claim @winter.forage.moss() == before.moss() - cost
+  claim @winter.forage.unspent() == before.unspent() - cost
   claim @winter.forage.stored
     == if before.is_disaster() {
       before.stored - cost
     } else {
-      min(before.stored, before.moss() - cost)
+      min(before.stored, before.unspent() - cost)
     }
 
   // Each moss that's spent is one young fewer in every nest, and lost moss never pays.
   claim @winter.spring_colony() == old @winter.spring_colony() - @winter.nests() * cost
-  claim @winter.forage.lost() == before.lost() and @winter.forage.fed() == before.fed() - cost
+  claim @winter.forage.lost() == before.lost() and @winter.forage.held() == before.held() - cost
 
   // The colony is the one that the offer previewed.
   claim @winter.spring_colony() == old @colony_after_buying()

@@ -6,7 +6,7 @@ fn Game.draw_all(edit self, tokens: [Token]) {
   for token in tokens { @draw(@winter.forage.bag.first_pick(token)) }
 }
 
-fn Game.spend_winter(edit self, tokens: [Token]) {
+fn Game.finish_winter(edit self, tokens: [Token]) {
   @draw_all(tokens)
   if @season == :winter { @go_home() }
   @leave_spring()
@@ -14,17 +14,17 @@ fn Game.spend_winter(edit self, tokens: [Token]) {
 
 test "a boom brings its owls a year later, and they go a year after the colony does" {
   var game = Game()
-  game.spend_winter([:cushion, :cushion, :cushion, :sprig, :sprig])
+  game.finish_winter([:cushion, :cushion, :cushion, :sprig, :sprig])
   expect game.colony() == 30
 
   game.follow(:breed)
   expect (game.colony(), game.winter.owls(), game.next_owls()) == (60, 5, 10)
-  game.spend_winter([:cushion, :cushion, :cushion])
+  game.finish_winter([:cushion, :cushion, :cushion])
   game.follow(:send(74))
   expect (game.colony(), game.score()) == (6, 80)
   expect game.winter.forage.bag == Bag { sprigs: 9, cushions: 4, tunnels: 1, owls: 10 }
 
-  game.spend_winter([])
+  game.finish_winter([])
   game.follow(:dig)
   expect game.winter.forage.bag == Bag { sprigs: 9, cushions: 4, tunnels: 2, owls: 4 }
 }
@@ -38,11 +38,11 @@ test "a third owl brings the spring at once" {
 test "a colony that never forages dwindles to a pair, but lasts ten winters" {
   var game = Game()
   for _ in 0..9 {
-    game.spend_winter([])
+    game.finish_winter([])
     game.follow(:dig)
   }
 
-  game.spend_winter([])
+  game.finish_winter([])
   expect game.season == :over and game.year() == 10 and game.score() == 2
   expect not game.can_follow(:dig)
 }
@@ -51,7 +51,7 @@ test "the luckiest game there is doesn't overflow" {
   var game = Game()
   while game.season != :over {
     while game.winter.forage.bag.has_moss() { game.draw(0) }
-    game.spend_winter([])
+    game.finish_winter([])
     if game.can_follow(:breed) { game.follow(:breed) }
   }
 
@@ -63,7 +63,7 @@ fn owning_a_larder() -> Game {
   var game = Game()
   game.draw_all([:cushion, :cushion, :cushion, :sprig])
   game.buy(:larder)
-  game.spend_winter([])
+  game.finish_winter([])
   game.follow(:dig)
   game
 }
@@ -87,14 +87,14 @@ test "after a disaster only stored moss can pay, and what was lost stays lost" {
   expect game.can_buy() and game.colony_after_buying() == 6
   game.buy(:root)
   forage = game.winter.forage
-  expect (forage.spent, forage.lost(), forage.fed(), forage.stored) == (5, 2, 0, 0)
+  expect (forage.spent, forage.lost(), forage.held(), forage.stored) == (5, 2, 0, 0)
   expect game.season == :spring and game.colony() == 6 and not game.can_buy()
 }
 
 test "lost moss doesn't make up the price" {
   var game = owning_a_larder()
   game.draw_all([:cushion, :sprig, :larder, :cushion, :cushion, :owl, :owl, :owl])
-  expect (game.winter.forage.moss(), game.winter.forage.stored, game.price()) == (8, 4, 5)
+  expect (game.winter.forage.unspent(), game.winter.forage.stored, game.price()) == (8, 4, 5)
   expect not game.can_buy()
 }
 
@@ -102,17 +102,17 @@ test "unstored moss is spent first in spring too" {
   var game = owning_a_larder()
   game.draw_all(List.filled(3, Token.cushion) + List.filled(8, Token.sprig) + [:larder, :sprig])
   game.go_home()
-  expect (game.winter.forage.moss(), game.winter.forage.stored, game.colony()) == (16, 15, 54)
+  expect (game.winter.forage.unspent(), game.winter.forage.stored, game.colony()) == (16, 15, 54)
   game.buy(:root)
-  expect (game.winter.forage.moss(), game.winter.forage.stored, game.colony()) == (11, 11, 39)
+  expect (game.winter.forage.unspent(), game.winter.forage.stored, game.colony()) == (11, 11, 39)
 }
 
 test "unstored moss is spent first, and the find is kept however the winter ends" {
   var game = with_a_larder()
   expect (game.price(), game.colony_after_buying()) == (5, 12)
   game.buy(:root)
-  expect (game.winter.forage.moss(), game.winter.forage.stored) == (2, 2)
-  game.spend_winter(if each(false, true) { [:owl] } else { [] })
+  expect (game.winter.forage.unspent(), game.winter.forage.stored) == (2, 2)
+  game.finish_winter(if each(false, true) { [:owl] } else { [] })
   expect game.colony() == 12
   game.follow(:dig)
   expect game.winter.forage.bag
@@ -126,7 +126,7 @@ test "the price rises with each purchase and not with the years, and winter 10 s
     prices.push(game.price())
     expect game.can_buy() == (year < 10)
     if year % 2 == 1 { game.buy(:root) }
-    game.spend_winter([])
+    game.finish_winter([])
     expect not game.can_buy()
     if year < 10 { game.follow(:dig) }
   }
@@ -146,7 +146,7 @@ test "the luckiest games with finds don't overflow, and each summer has an estim
     }
 
     if game.can_buy() { game.buy(find) }
-    game.spend_winter([])
+    game.finish_winter([])
     if game.can_follow(plan) {
       expect safe_moss(game.next_bag(plan)) > 0.0
       game.follow(plan)

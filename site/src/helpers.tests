@@ -113,7 +113,7 @@ pub fn notice(tab: BrowserTab) -> Text { shown(tab, ".notice strong, .notice p")
 // All the text that's marked to be read out when it changes.
 pub fn read_out(tab: BrowserTab) -> List<Text> { tab.texts(css("[role=status], [aria-live]")) }
 
-pub fn moss(tab: BrowserTab) -> Text { shown(tab, "dd.moss").cut(' ').0 }
+pub fn moss_gauge(tab: BrowserTab) -> Text { shown(tab, "dd.moss").cut(' ').0 }
 
 pub fn tray_labels(tab: BrowserTab) -> List<Text> {
   List

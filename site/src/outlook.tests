@@ -2,7 +2,7 @@ import ./forage { Forage }
 
 // Plays out every order in which the tokens could come.
 fn average_by_playing(now: Forage) -> F64 {
-  if not now.bag.has_moss() or now.warning() is :risky(_, _) { return F64(now.moss()) }
+  if not now.bag.has_moss() or now.warning() is :risky(_, _) { return F64(now.unspent()) }
   var total = 0.0
   for token in Token.all {
     if now.bag.count(token) == 0 { continue }

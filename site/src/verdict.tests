@@ -5,11 +5,11 @@ fn counted(year: Int, autumn: Int, owls: Int, spring: Int, plan: Plan) -> Census
     year,
     autumn,
     owls,
-    moss: 0,
+    gathered: 0,
     find: none,
     spent: 0,
     lost: 0,
-    fed: 0,
+    held: 0,
     is_disaster: false,
     spring,
     plan,

@@ -33,32 +33,29 @@ pub fn Winter.survivors(self) -> Colony {
   @nests() * pair
 }
 
-// The young that the moss that's held would feed, if it got home.
-pub fn Winter.young(self) -> Int { @nests() * @forage.moss() }
-
-// The young that the stored moss feeds, whatever happens.
-pub fn Winter.safe_young(self) -> Int { @nests() * @forage.stored }
+// The young that see the spring, if the foraging ends as it stands.
+pub fn Winter.young(self) -> Int { @nests() * @forage.held() }
 
 // The colony in spring, if the foraging ends in a disaster before any more is stored.
-pub fn Winter.colony_after_disaster(self) -> Colony { @survivors() + @safe_young() }
+pub fn Winter.colony_after_disaster(self) -> Colony { @survivors() + @nests() * @forage.stored }
 
 // The colony in spring, if the foraging ends as it stands.
 pub fn Winter.spring_colony(self) -> Colony {
   claim result
-    == @nests() * (2 + if @forage.is_disaster() { @forage.stored } else { @forage.moss() })
+    == @nests() * (2 + if @forage.is_disaster() { @forage.stored } else { @forage.unspent() })
 
   // A disaster is never better than going home, and only stored moss lets a colony grow in one.
   claim result <= @nests() * (2 + @forage.gains.sum() - @forage.spent)
   claim if @forage.is_disaster() and @forage.stored == 0 { result <= @colony }
 
-  // The moss that's counted as fed is the moss that makes the young.
-  claim result == @nests() * (2 + @forage.fed())
+  // The moss that's counted as held is the moss that makes the young.
+  claim result == @nests() * (2 + @forage.held())
 
-  if @forage.is_disaster() { @colony_after_disaster() } else { @survivors() + @young() }
+  @survivors() + @young()
 }
 
 // The least moss with which the colony doesn't shrink.
-pub fn Winter.moss_to_hold(self) -> Int {
+pub fn Winter.moss_to_break_even(self) -> Int {
   claim @nests() * (2 + result - 1) < @colony <= @nests() * (2 + result)
 
   @colony.ceil_div(@nests()) - pair

@@ -16,7 +16,7 @@ fn winter_of(colony: Colony, tokens: [Token]) -> Winter {
 }
 
 expect [2, 6, 7, 18].map(colony => nests_for(colony)) == [1, 1, 2, 3]
-expect [2, 5, 7, 18].map(colony => winter_of(colony, []).moss_to_hold()) == [0, 3, 2, 4]
+expect [2, 5, 7, 18].map(colony => winter_of(colony, []).moss_to_break_even()) == [0, 3, 2, 4]
 
 test "each moss feeds one young in every nest" {
   expect winter_of(20, []).spring_colony() == 8
@@ -25,7 +25,8 @@ test "each moss feeds one young in every nest" {
 
 test "a disaster loses all the young" {
   winter = winter_of(20, [:sprig, :cushion, :owl, :owl, :owl])
-  expect winter.young() == 12 and winter.spring_colony() == 8
+  expect winter.nests() * winter.forage.lost() == 12
+  expect winter.young() == 0 and winter.spring_colony() == 8
 }
 
 test "a cloudberry gives more for each owl that's out, and a root for each tunnel" {

@@ -92,7 +92,7 @@ view Gauges(now: Winter, is_winter: Bool) {
         }
       </dt>
       <dd class="moss">
-        "{now.forage.moss()} "<small>"({now.moss_to_hold()} to break even)"</small>
+        "{now.forage.unspent()} "<small>"({now.moss_to_break_even()} to break even)"</small>
       </dd>
     </div>
     <div>

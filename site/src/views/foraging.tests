@@ -1,7 +1,7 @@
 import test_tabs { BrowserTab, css, wait }
 import ../helpers {
-  bag_counts, begin_winter, draw, end_winter, finish_year, heading, moss, notice, open_game, pick,
-  read_out, shown, tokens_drawn, tray_labels,
+  bag_counts, begin_winter, draw, end_winter, finish_year, heading, moss_gauge, notice, open_game,
+  pick, read_out, shown, tokens_drawn, tray_labels,
 }
 
 with test_tabs
@@ -118,7 +118,7 @@ test "once the bag is empty, the player can only go home" {
   tab = open_game()
   for _ in 0..2 { finish_year(tab, "dig") }
   draw(tab, 20)
-  expect tab.is_visible("0 tokens") and moss(tab) == "16"
+  expect tab.is_visible("0 tokens") and moss_gauge(tab) == "16"
   expect shown(tab, ".turn .colony") == "18 (+16)"
   expect notice(tab)
     == "All clear | 1 owl out, 0 unused tunnels. Too few owls are left for a disaster. "

@@ -9,10 +9,10 @@ data Entry {
   year: Int,
   autumn: Int,
   owls: Int,
-  moss: Int,
+  gathered: Int,
   spent: Int,
   lost: Int,
-  fed: Int,
+  held: Int,
   find: Text,
   spring: Int?,
   then: Text,
@@ -26,10 +26,10 @@ fn entry_for(row: Census) -> Entry {
     year: row.year,
     autumn: row.autumn,
     owls: row.owls,
-    moss: row.moss,
+    gathered: row.gathered,
     spent: row.spent,
     lost: row.lost,
-    fed: row.fed,
+    held: row.held,
     find: if row.find is some(find) { title_of(find.token) } else { "None" },
     spring: row.spring,
     is_disaster: row.is_disaster,
@@ -47,10 +47,10 @@ pub view Ledger(current: Game) {
     data_table.column("year", "Year"),
     data_table.column("autumn", "Autumn", numeric: true),
     data_table.column("owls", "Owls", numeric: true),
-    data_table.column("moss", "Moss", numeric: true),
+    data_table.column("gathered", "Moss", numeric: true),
     data_table.column("spent", "Spent", numeric: true),
     data_table.column("lost", "Lost", numeric: true),
-    data_table.column("fed", "Fed", numeric: true),
+    data_table.column("held", "Fed", numeric: true),
     data_table.column("spring", "Spring", numeric: true),
     data_table.column("find", "Find"),
     data_table.column("then", "Then"),

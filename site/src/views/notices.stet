@@ -35,9 +35,9 @@ pub fn spring_notice(ended: Winter) -> Notice {
   }
 
   if ended.forage.is_disaster() {
-    saved = ended.forage.stored
-    detail = if saved > 0 {
-      "{saved} stored moss saves {ended.safe_young()} young, and the colony {change}."
+    stored = ended.forage.stored
+    detail = if stored > 0 {
+      "{stored} stored moss saves {ended.young()} young, and the colony {change}."
     } else {
       "The young are lost, and the colony {change}."
     }

@@ -117,7 +117,7 @@ test "the warning and the news of a disaster count the stored moss" {
   var now = later_winter(Bag { ..later_bag, larders: 1 }, [
     :cushion, :cushion, :larder, :cushion, :owl, :owl,
   ])
-  expect (now.forage.moss(), now.forage.stored, now.spring_colony()) == (7, 5, 27)
+  expect (now.forage.unspent(), now.forage.stored, now.spring_colony()) == (7, 5, 27)
   expect warning_notice(now).detail.ends_with(" One more owl leaves you with 21 lemmings.")
   draw(edit now, :owl, 1)
   expect spring_notice(now).detail
@@ -129,7 +129,7 @@ test "a snowdrift puts an owl back, and the warning counts it in the bag" {
   expect warning_notice(now).headline.starts_with("3 in 18 ")
   draw(edit now, :snowdrift, 1)
   forage = now.forage
-  expect (forage.moss(), forage.owls_out, forage.bag.owls, forage.bag.total()) == (1, 1, 4, 18)
+  expect (forage.unspent(), forage.owls_out, forage.bag.owls, forage.bag.total()) == (1, 1, 4, 18)
   expect warning_notice(now).headline == "The next draw is safe"
   draw(edit now, :owl, 1)
   expect warning_notice(now).headline.starts_with("3 in 17 ")
@@ -137,7 +137,7 @@ test "a snowdrift puts an owl back, and the warning counts it in the bag" {
 
 test "a snowdrift never returns a canceled owl" {
   now = later_winter(Bag { ..later_bag, snowdrifts: 1 }, [:tunnel, :owl, :snowdrift])
-  expect (now.forage.moss(), now.forage.bag.owls, now.forage.bag.total()) == (1, 4, 17)
+  expect (now.forage.unspent(), now.forage.bag.owls, now.forage.bag.total()) == (1, 4, 17)
   expect warning_notice(now).detail.ends_with(" You can survive 2 more owls.")
 }
 

@@ -23,7 +23,7 @@ pub view Offers(current: Game) {
         }
       } else if current.season == :winter {
         "With {current.price()} moss, you can buy a find for later winters."
-      } else if @forage.moss() >= current.price() {
+      } else if @forage.unspent() >= current.price() {
         // The gauge shows enough moss, but a disaster has taken it.
         "Lost moss can't buy a find."
       } else {

@@ -1,7 +1,7 @@
 import test_tabs { BrowserTab, css, open_tab, wait }
 import ../helpers {
-  bag_counts, begin_winter, confirm, draw, end_winter, finish_year, heading, moss, notice, offer,
-  open_game, open_spring, pick, shown, tokens_drawn, tray_labels,
+  bag_counts, begin_winter, confirm, draw, end_winter, finish_year, heading, moss_gauge, notice,
+  offer, open_game, open_spring, pick, shown, tokens_drawn, tray_labels,
 }
 import ../save_helpers { open_save }
 
@@ -22,14 +22,18 @@ test "a find costs young now, and is in next winter's bag" {
   tab = open_game()
   draw(tab, 3)
   for key in ["4", "5"] { tab.press(key) }
-  expect moss(tab) == "2" and open_offers(tab) == 0
+  expect moss_gauge(tab) == "2" and open_offers(tab) == 0
   draw(tab, 1)
-  expect moss(tab) == "4" and open_offers(tab) == 2 and shown(tab, ".turn .colony") == "18 (+0)"
+  expect moss_gauge(tab) == "4"
+    and open_offers(tab) == 2
+    and shown(tab, ".turn .colony") == "18 (+0)"
   expect shown(tab, ".offers p") == "Buy one for 3 moss. Going home then gives 9."
 
   tab.click(offer(number))
   for _ in 0..2 {
-    expect moss(tab) == "1" and shown(tab, ".turn .colony") == "9 (−9)" and open_offers(tab) == 0
+    expect moss_gauge(tab) == "1"
+      and shown(tab, ".turn .colony") == "9 (−9)"
+      and open_offers(tab) == 0
     expect tab.is_visible("14 tokens") and bag_counts(tab) == "8 | 2 | 1 | 3"
     expect shown(tab, ".offers p") == "A {name} joins next winter's bag."
     tab.reload()
@@ -39,7 +43,7 @@ test "a find costs young now, and is in next winter's bag" {
   expect tray_labels(tab)[4..].join(", ")
     == "Moss sprig, Used tunnel, Canceled owl, Owl, Moss sprig, Moss sprig, Moss cushion"
   for key in ["4", "5"] { tab.press(key) }
-  expect moss(tab) == "6" and open_offers(tab) == 0
+  expect moss_gauge(tab) == "6" and open_offers(tab) == 0
   end_winter(tab)
   pick(tab, "dig")
   expect shown(tab, ".prospects")
@@ -56,7 +60,7 @@ test "a purchase starts a warning's half second over, and its find outlasts a di
   draw(tab, 8)
   wait(1s)
   tab.press(key)
-  expect moss(tab) == "2" and shown(tab, ".notice strong").starts_with("1 in 10 ")
+  expect moss_gauge(tab) == "2" and shown(tab, ".notice strong").starts_with("1 in 10 ")
   wait(450ms)
   for pressed in ["d", "4", "5"] { tab.press(pressed) }
   expect tokens_drawn(tab) == 8
@@ -75,7 +79,7 @@ test "buying doesn't wait for a new warning" {
   draw(tab, 8)
   expect tab.is_disabled("Risk a draw")
   tab.click(offer(1))
-  expect moss(tab) == "2"
+  expect moss_gauge(tab) == "2"
 }
 
 test "a purchase stops a run of safe draws, and one that's refused doesn't" {
@@ -85,7 +89,7 @@ test "a purchase stops a run of safe draws, and one that's refused doesn't" {
   expect tokens_drawn(tab) == 4
   tab.press("4")
   wait(5s)
-  expect tokens_drawn(tab) == 4 and moss(tab) == "1"
+  expect tokens_drawn(tab) == 4 and moss_gauge(tab) == "1"
 }
 
 test "nothing can be bought in summer, or behind a dialog" {
@@ -96,7 +100,7 @@ test "nothing can be bought in summer, or behind a dialog" {
     for key in ["4", "escape", "h"] { tab.press(key) }
   }
 
-  expect heading(tab) == "Spring 1" and moss(tab) == "9"
+  expect heading(tab) == "Spring 1" and moss_gauge(tab) == "9"
   end_winter(tab)
   for key in ["4", "5"] { tab.press(key) }
   expect heading(tab) == "Summer 1" and shown(tab, ".masthead dd") == "1 of 10 | 33 | 0 | 33"
@@ -111,17 +115,17 @@ test "two tabs buy one find between them" {
   second = open_tab("/")
   first.press("4")
   second.press("5")
-  expect moss(first) == "6" and shown(second, ".bought strong") == "Root"
+  expect moss_gauge(first) == "6" and shown(second, ".bought strong") == "Root"
 }
 
 test "a game that was saved before there were finds can buy one" {
   tab = open_save(
     `{"journal":{"tundra":2,"moves":["draw","draw","draw","draw"]},"earlier_best":700}`
   )
-  expect tab.is_visible("14 tokens") and moss(tab) == "4" and shown(tab, ".best") == "700"
+  expect tab.is_visible("14 tokens") and moss_gauge(tab) == "4" and shown(tab, ".best") == "700"
   expect tab.count(css(".alert")) == 0 and open_offers(tab) == 2
   tab.click(offer(each(1, 2)))
-  expect moss(tab) == "1" and shown(tab, ".best") == "700"
+  expect moss_gauge(tab) == "1" and shown(tab, ".best") == "700"
 }
 
 test "a tundra makes the same nine offers whatever is chosen, and none in year 10" {
@@ -141,11 +145,15 @@ test "a tundra makes the same nine offers whatever is chosen, and none in year 1
   expect seen.join(" ") == "RS CL CS LS RL CR RS CL CS"
   tab.press("s")
   wait(10s)
-  before = moss(tab)
+  before = moss_gauge(tab)
   for key in ["4", "5"] { tab.press(key) }
-  expect heading(tab) == "Winter 10" and tab.count(css(".offers")) == 0 and moss(tab) == before
+  expect heading(tab) == "Winter 10"
+    and tab.count(css(".offers")) == 0
+    and moss_gauge(tab) == before
   for key in ["h", "4", "5"] { tab.press(key) }
-  expect heading(tab) == "Spring 10" and tab.count(css(".offers")) == 0 and moss(tab) == before
+  expect heading(tab) == "Spring 10"
+    and tab.count(css(".offers")) == 0
+    and moss_gauge(tab) == before
 }
 
 test "a find can still be bought in spring, and all that shows the colony follows" {
@@ -195,7 +203,7 @@ test "a purchase that's refused in spring doesn't make the news's wait longer" {
   wait(300ms)
   tab.press("4")
   expect open_offers(tab) == 0 and tab.is_visible("You bought no find this winter.")
-  expect moss(tab) == "2" and shown(tab, ".turn .colony") == "12 (−6)"
+  expect moss_gauge(tab) == "2" and shown(tab, ".turn .colony") == "12 (−6)"
   wait(200ms)
   tab.click("On to summer")
   expect heading(tab) == "Summer 1"
@@ -208,7 +216,7 @@ test "a player who bought in winter can't buy again in spring" {
   draw(tab, 7)
   for key in ["h", "4", "5"] { tab.press(key) }
   expect heading(tab) == "Spring 1" and open_offers(tab) == 0
-  expect moss(tab) == "6" and shown(tab, ".turn .colony") == "24 (+6)"
+  expect moss_gauge(tab) == "6" and shown(tab, ".turn .colony") == "24 (+6)"
   expect shown(tab, ".bought strong") == "Root"
 }
 
@@ -217,7 +225,7 @@ test "moss that was lost in a disaster buys nothing" {
   draw(tab, 12)
   for key in ["4", "5"] { tab.press(key) }
   expect open_offers(tab) == 0 and shown(tab, ".offers p") == "Lost moss can't buy a find."
-  expect moss(tab) == "9" and shown(tab, ".turn .colony") == "6 (−12)"
+  expect moss_gauge(tab) == "9" and shown(tab, ".turn .colony") == "6 (−12)"
 }
 
 test "a spring that was saved before the offers stayed open can buy a find" {

@@ -85,7 +85,7 @@ view WinterLife(current: Game) {
       <g class="swoop"><StandingOwl/></g>
     </g>
   }
-  <Burrow nests={current.winter.nests()} tunnels={forage.packed.tunnels} pups={forage.fed()}/>
+  <Burrow nests={current.winter.nests()} tunnels={forage.packed.tunnels} pups={forage.held()}/>
 }
 
 view SummerLife(current: Game, draft: Plan?) {

@@ -43,7 +43,7 @@ fn label_of(token: Token, gain: Int, is_spent: Bool, is_returned: Bool) -> Text 
 fn latest_draw(forage: Forage) -> Text {
   token = forage.drawn.last() else return ""
   loss = if forage.lost() > 0 { ", and have lost {forage.lost()}" } else { "" }
-  "Draw {forage.drawn.size}: {title_of(token)}. You hold {forage.fed()} moss{loss}."
+  "Draw {forage.drawn.size}: {title_of(token)}. You hold {forage.held()} moss{loss}."
 }
 
 pub view Tray(forage: Forage) {
