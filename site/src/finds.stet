@@ -18,7 +18,8 @@ claim every find: Find { find.token.name == find.name }
 pub const first_price = 3
 pub const price_step = 2
 
-const pairs: List<List<Find>> = [
+// The six ways to offer two different finds.
+const possible_offers: List<List<Find>> = [
   [:cloudberry, :root], [:cloudberry, :larder], [:cloudberry, :snowdrift],
   [:root, :larder], [:root, :snowdrift], [:larder, :snowdrift],
 ]
@@ -26,11 +27,11 @@ const pairs: List<List<Find>> = [
 // The draws' streams begin at 1000, so the offers share no luck with them.
 const offers_stream = 0
 
-// Each tundra goes round the six pairs in an order of its own.
-pub fn pair_for(tundra: Int, year: Int) -> List<Find> {
+// Each tundra goes round the possible offers in an order of its own.
+pub fn offers_for(tundra: Int, year: Int) -> List<Find> {
   require year >= 1
 
-  var rng = random.stream(tundra, offers_stream), order = copy pairs
+  var rng = random.stream(tundra, offers_stream), order = copy possible_offers
   rng.shuffle(edit order)
   order[(year - 1) % order.size]
 }

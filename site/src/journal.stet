@@ -2,7 +2,7 @@
 // take back a draw, and no saved text, however it was edited, can give a game that breaks a rule.
 import json { Json }
 import random
-import ./finds { Find, pair_for }
+import ./finds { Find, offers_for }
 import ./game { Game, Year }
 import ./summer { Plan }
 
@@ -50,7 +50,7 @@ fn is_allowed(move: Move, game: Game, tundra: Tundra) -> Bool {
   claim result == match (game.season, move) {
     (:winter, :draw) => game.winter.forage.bag.total() > 0
     (:winter, :buy(find)) | (:spring, :buy(find)) =>
-      game.can_buy() and pair_for(tundra, game.year()).has(find)
+      game.can_buy() and offers_for(tundra, game.year()).has(find)
     (:summer, :follow(:send(leavers))) => 1 <= leavers <= game.colony() - 2
     (:winter, :go_home) | (:spring, :leave_spring) | (:summer, :follow(_)) => true
     else => false
@@ -61,7 +61,7 @@ fn is_allowed(move: Move, game: Game, tundra: Tundra) -> Bool {
     :go_home => game.season == :winter
     :leave_spring => game.season == :spring
     :follow(plan) => game.can_follow(plan)
-    :buy(find) => game.can_buy() and pair_for(tundra, game.year()).has(find)
+    :buy(find) => game.can_buy() and offers_for(tundra, game.year()).has(find)
   }
 }
 

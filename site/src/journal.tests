@@ -112,7 +112,7 @@ fn make_if_allowed(move: Move, edit game: Game, tundra: Tundra) {
 fn bold_score(tundra: Tundra, buys: Bool) -> Int {
   var game = Game()
   for year in 1..=10 {
-    purchase = Move.buy(pair_for(tundra, year)[year % 2])
+    purchase = Move.buy(offers_for(tundra, year)[year % 2])
     while game.has_free_draw() {
       make(:draw, edit game, tundra)
       if buys and year % 3 > 0 { make_if_allowed(purchase, edit game, tundra) }
@@ -142,7 +142,7 @@ test "a game whose purchases are all in winter goes on giving the score that it 
 
 test "only a find that's on offer can be bought, once a winter and by a player who can pay" {
   find = Find.all[each(0..4)]
-  is_offered = pair_for(2, 1).has(find)
+  is_offered = offers_for(2, 1).has(find)
   var journal = Journal { tundra: 2 }
   for draws in 0..=12 {
     var buyer = copy journal
@@ -156,7 +156,7 @@ test "a purchase leaves the winter's coming draws alone" (tundra: Tundra) {
   var plain = Journal { tundra }, buyer = Journal { tundra }
   for _ in 0..18 {
     plain.add(:draw)
-    for move in [Move.draw, :buy(pair_for(tundra, 1)[0])] { buyer.add(move) }
+    for move in [Move.draw, :buy(offers_for(tundra, 1)[0])] { buyer.add(move) }
   }
 
   expect buyer.replay().winter.forage.drawn == plain.replay().winter.forage.drawn

@@ -1,5 +1,5 @@
 // Games for tests to start from. Those that are just a list of moves are on the eventful tundra.
-import ./finds { pair_for }
+import ./finds { offers_for }
 import ./journal { Journal, Move, Tundra }
 import ./summer { Plan }
 
@@ -65,7 +65,7 @@ fn boom(tundra: Tundra, years: Int, digs: Int, purchases: Int) -> Journal {
   var played = Journal { tundra }
   for year in 1..=years {
     draw_while_free(edit played)
-    if year <= purchases { played.add(:buy(pair_for(tundra, year)[0])) }
+    if year <= purchases { played.add(:buy(offers_for(tundra, year)[0])) }
     plan = if year <= digs { Plan.dig } else { Plan.breed }
     played.moves.extend([:go_home, :leave_spring, :follow(plan)])
   }

@@ -1,5 +1,5 @@
 // The game that's being played, and what the player can do to it.
-import ./finds { Find, pair_for }
+import ./finds { Find, offers_for }
 import ./game { best_score }
 import ./journal { Tundra, last_tundra }
 import ./save { saved_game }
@@ -22,7 +22,7 @@ pub live current = @played.replay()
 pub live tundra = @played.tundra
 
 pub live offers: List<Find> = if @current.has_offers() {
-  pair_for(@tundra, @current.year())
+  offers_for(@tundra, @current.year())
 } else {
   []
 }

@@ -11,7 +11,7 @@ pub view Lemming() {
   <circle cx="17" cy="-7" r="1.3" fill="#e58a86"/>
 }
 
-pub view Pup() {
+pub view Young() {
   <ellipse cy="-2.6" rx="3.8" ry="2.8" fill="#f7c7a6" stroke="#a9704c" stroke-width="0.5"/>
   <circle cx="-1.8" cy="-3" r="0.55" fill="#120b08"/>
 }

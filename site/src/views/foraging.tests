@@ -29,7 +29,7 @@ test "the bag, the gauges and the warning follow each draw" {
   expect tab.is_visible("Risk a draw") and tab.count(css(".perch svg")) == 2
 }
 
-test "the tray strikes out a tunnel and the owl that came after it" {
+test "the tray crosses out a tunnel and the owl that came after it" {
   tab = open_game()
   draw(tab, 8)
   labels =

@@ -3,11 +3,11 @@
 import ../game { Game }
 import ../summer { Plan }
 import ../winter { nests_for }
-import ./animals { FlyingOwl, Lemming, Pup, StandingOwl }
+import ./animals { FlyingOwl, Lemming, StandingOwl, Young }
 
 const most_owls = 40
 const most_nests = 18
-const most_pups = 9
+const most_young_per_nest = 9
 const most_walkers = 24
 const nests_in_row = 9
 
@@ -85,7 +85,11 @@ view WinterLife(current: Game) {
       <g class="swoop"><StandingOwl/></g>
     </g>
   }
-  <Burrow nests={current.winter.nests()} tunnels={forage.packed.tunnels} pups={forage.held()}/>
+  <Burrow
+    nests={current.winter.nests()}
+    tunnels={forage.packed.tunnels}
+    young_per_nest={forage.held()}
+  />
 }
 
 view SummerLife(current: Game, draft: Plan?) {
@@ -101,7 +105,7 @@ view SummerLife(current: Game, draft: Plan?) {
       </g>
     }
   </g>
-  <Burrow nests={nests_for(colony)} tunnels={packed.tunnels} pups={0}/>
+  <Burrow nests={nests_for(colony)} tunnels={packed.tunnels} young_per_nest={0}/>
   <Exodus
     leavers={if current.season == :over { current.sent_away() } else { draft?.leavers() else 0 }}
   />
@@ -126,7 +130,7 @@ view Exodus(leavers: Int) {
   }
 }
 
-view Burrow(nests: Int, tunnels: Int, pups: Int) {
+view Burrow(nests: Int, tunnels: Int, young_per_nest: Int) {
   for n in 0..tunnels {
     <path class="passage" d="M{358 + 84 * outward(n)} 174q-8 14 0 30H400"/>
   }
@@ -150,8 +154,8 @@ view Burrow(nests: Int, tunnels: Int, pups: Int) {
       />
       <path d="M-25 12h50" stroke="#8dbb58" stroke-width="4" stroke-linecap="round"/>
       <g transform="translate(-12 10)"><Lemming/></g>
-      for pup in 0..min(pups, most_pups) {
-        <g transform="translate({11 + pup % 3 * 8 - pup / 3 * 2} {10 - pup / 3 * 5})"><Pup/></g>
+      for at in 0..min(young_per_nest, most_young_per_nest) {
+        <g transform="translate({11 + at % 3 * 8 - at / 3 * 2} {10 - at / 3 * 5})"><Young/></g>
       }
     </g>
   }

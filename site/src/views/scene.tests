@@ -17,7 +17,7 @@ test "the scene has the owls that are in the bag, those that are out, and the ne
 }
 
 // The young in each nest of the picture.
-fn broods(tab: BrowserTab) -> List<Int> {
+fn young_per_nest(tab: BrowserTab) -> List<Int> {
   List.filled_by(
     tab.count(css(".nest")),
     i => tab.count(css(":nth-child({i + 1} of .nest) ellipse")),
@@ -27,11 +27,11 @@ fn broods(tab: BrowserTab) -> List<Int> {
 test "the spring has the winter's nests and their young, and new nests come in summer"
     with test_tabs {
   tab = open_spring(11)
-  expect broods(tab) == [9, 9, 9]
+  expect young_per_nest(tab) == [9, 9, 9]
   tab.press("4")
-  expect broods(tab) == [6, 6, 6]
+  expect young_per_nest(tab) == [6, 6, 6]
   end_winter(tab)
-  expect broods(tab) == [0, 0, 0, 0]
+  expect young_per_nest(tab) == [0, 0, 0, 0]
 }
 
 test "a colony that shrinks keeps its nests through the spring" with test_tabs {
@@ -39,7 +39,7 @@ test "a colony that shrinks keeps its nests through the spring" with test_tabs {
   tab = open_game()
   draw(tab, draws)
   tab.press("h")
-  expect tab.is_visible("Spring 1") and broods(tab) == [young, young, young]
+  expect tab.is_visible("Spring 1") and young_per_nest(tab) == [young, young, young]
 }
 
 test "a boom's spring fills the picture's 18 nests with 9 young each, and no more" with test_tabs {
@@ -104,7 +104,7 @@ fn expect_picture_to_match_words(tab: BrowserTab, played: Journal) {
     else => panic("the colony isn't described")
   }
 
-  expect broods(tab) == List.filled(min(nests, 18), min(young, 9))
+  expect young_per_nest(tab) == List.filled(min(nests, 18), min(young, 9))
 }
 
 test "in any season of any game, the picture has the nests and young that the words give" (

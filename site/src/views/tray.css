@@ -24,8 +24,8 @@ ol {
 }
 
 li { position: relative; width: var(--token-size); margin: 0; border-radius: 50%; box-shadow: -2px 3px 6px #0008; animation: land 0.3s ease-out }
-.spent { filter: grayscale(0.6) brightness(0.6) }
-.spent::after { content: ""; position: absolute; inset: 46% 0; rotate: -45deg; background: var(--night) }
+.crossed-out { filter: grayscale(0.6) brightness(0.6) }
+.crossed-out::after { content: ""; position: absolute; inset: 46% 0; rotate: -45deg; background: var(--night) }
 .returned > :global(svg) { opacity: 0.3 }
 
 /* A mark stays above the tokens that overlap its own, and neighbors' marks keep apart. */

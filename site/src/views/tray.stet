@@ -5,36 +5,36 @@ import ../forage { Forage }
 import ./tokens { TokenFace, title_of }
 
 // The positions of the owls that were canceled, and of the tunnels that did it.
-fn spent_positions(drawn: [Token]) -> Set<Int> {
-  var spent = Set<Int>(), unused = Deque<Int>()
+fn crossed_out_positions(drawn: [Token]) -> Set<Int> {
+  var crossed_out = Set<Int>(), unused = Deque<Int>()
   for at, token in drawn {
     if token == :tunnel { unused.push_back(at) }
     if token == :owl and unused.pop_front() is some(tunnel) {
-      spent.add(tunnel)
-      spent.add(at)
+      crossed_out.add(tunnel)
+      crossed_out.add(at)
     }
   }
 
-  spent
+  crossed_out
 }
 
 // The positions of the owls that went back in the bag. A snowdrift takes the latest that's out.
 fn returned_positions(drawn: [Token]) -> Set<Int> {
-  spent = spent_positions(drawn)
+  crossed_out = crossed_out_positions(drawn)
   var returned = Set<Int>(), out = List<Int>()
   for at, token in drawn {
-    if token == :owl and not spent.has(at) { out.push(at) }
+    if token == :owl and not crossed_out.has(at) { out.push(at) }
     if token == :snowdrift and out.pop() is some(owl) { returned.add(owl) }
   }
 
   returned
 }
 
-fn label_of(token: Token, gain: Int, is_spent: Bool, is_returned: Bool) -> Text {
+fn label_of(token: Token, gain: Int, is_crossed_out: Bool, is_returned: Bool) -> Text {
   match token {
     :owl if is_returned => "Returned owl"
-    :owl if is_spent => "Canceled owl"
-    :tunnel if is_spent => "Used tunnel"
+    :owl if is_crossed_out => "Canceled owl"
+    :tunnel if is_crossed_out => "Used tunnel"
     else => if token.is_find() { "{title_of(token)}, {gain} moss" } else { title_of(token) }
   }
 }
@@ -47,7 +47,7 @@ fn latest_draw(forage: Forage) -> Text {
 }
 
 pub view Tray(forage: Forage) {
-  live spent = spent_positions(forage.drawn)
+  live crossed_out = crossed_out_positions(forage.drawn)
   live returned = returned_positions(forage.drawn)
 
   <div class="tray">
@@ -59,11 +59,12 @@ pub view Tray(forage: Forage) {
     } else {
       <ol aria-label="Tokens drawn">
         for at, token in forage.drawn key at {
-          (gain, is_spent, is_returned) = (forage.gains[at], @spent.has(at), @returned.has(at))
+          (gain, is_crossed_out, is_returned) =
+            (forage.gains[at], @crossed_out.has(at), @returned.has(at))
           <li
-            class.spent={is_spent}
+            class.crossed-out={is_crossed_out}
             class.returned={is_returned}
-            aria-label={label_of(token, gain, is_spent, is_returned)}
+            aria-label={label_of(token, gain, is_crossed_out, is_returned)}
           >
             <TokenFace token={token}/>
             if token.is_find() { <b>"+{gain}"</b> }

@@ -1,9 +1,9 @@
 import ../bag { Bag }
 import ../draw_helpers { used_tunnels }
 
-test "each owl strikes out the earliest tunnel that's still unused" {
-  spent = spent_positions([:owl, :tunnel, :tunnel, :sprig, :tunnel, :owl, :owl])
-  expect spent == Set.of([1, 2, 5, 6])
+test "each owl crosses out the earliest tunnel that's still unused" {
+  crossed_out = crossed_out_positions([:owl, :tunnel, :tunnel, :sprig, :tunnel, :owl, :owl])
+  expect crossed_out == Set.of([1, 2, 5, 6])
 }
 
 test "a snowdrift takes back the latest owl that's out, and never one that was canceled" {
@@ -19,5 +19,5 @@ test "the tray's marks agree with the rules, in any winter" (picks: List<u8>) {
   }
 
   expect returned_positions(forage.drawn).size == forage.returned_owls
-  expect spent_positions(forage.drawn).size == 2 * used_tunnels(forage)
+  expect crossed_out_positions(forage.drawn).size == 2 * used_tunnels(forage)
 }
