@@ -2,6 +2,7 @@
 import json { Json }
 import random
 import ./bag { Token }
+import ./streams { offers_stream }
 
 pub table Find | token: Token {
   cloudberry   | :cloudberry
@@ -23,9 +24,6 @@ const possible_offers: List<List<Find>> = [
   [:cloudberry, :root], [:cloudberry, :larder], [:cloudberry, :snowdrift],
   [:root, :larder], [:root, :snowdrift], [:larder, :snowdrift],
 ]
-
-// The draws' streams begin at 1000, so the offers share no luck with them.
-const offers_stream = 0
 
 // Each tundra goes round the possible offers in an order of its own.
 pub fn offers_for(tundra: Int, year: Int) -> List<Find> {

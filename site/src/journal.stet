@@ -4,6 +4,7 @@ import json { Json }
 import random
 import ./finds { Find, offers_for }
 import ./game { Game, Year }
+import ./streams { draw_stream }
 import ./summer { Plan }
 
 pub const last_tundra = 9999
@@ -97,9 +98,8 @@ fn make(move: Move, edit game: Game, tundra: Tundra) {
   }
 }
 
-// Each draw has its own stream, so one winter's luck doesn't depend on how long the last one was.
 fn next_pick(game: Game, tundra: Tundra) -> Int {
   forage = game.winter.forage
-  var rng = random.stream(tundra, game.year() * 1000 + forage.drawn.size)
+  var rng = random.stream(tundra, draw_stream(game.year(), forage.drawn.size))
   rng.below(forage.bag.total())
 }
