@@ -136,7 +136,7 @@ pub fn Game.draw(edit self, pick: Int) {
 
   // Only a disaster ends the winter, and only a risky draw can be one.
   claim @season == if @winter.forage.is_disaster() { Season.spring } else { Season.winter }
-  claim if old @has_free_draw() or not old @has_risky_draw() { @season == :winter }
+  claim if not old @has_risky_draw() { @season == :winter }
   claim @next_owls() == old @next_owls()
 
   @winter.forage.draw(pick)
