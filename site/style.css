@@ -2,6 +2,19 @@
 
 @palette { color: #f4a93c; gray: cool }
 
+/* The layout changes at these sizes of window. Every sheet gives them in em, so that they grow with
+   the browser's font, and the pixels here are for the usual font of 16.
+
+     tablet         up to 63.75em     1020px   The bag no longer fits beside the board.
+     small tablet   up to 48em         768px   The data table turns its rows into cards.
+     phone          up to 37.5em       600px   It's laid out to fit 375 by 667.
+     small phone    up to 23.375em     374px   Any phone that's narrower than that.
+     tiny phone     up to 21.1875em    339px   The narrowest phones, which are 320 wide.
+     large font     below 20em         320px   A phone with a large font, where most things stack.
+     short window   up to 52.625em     842px   A height too low for the whole picture and roomy panels.
+
+   CHANGES in test/large_fonts.py lists the same widths in pixels, so change the two together. */
+
 /* The game is set in the polar night, so it's dark whatever the device prefers. */
 :root {
   color-scheme: dark;
@@ -77,14 +90,11 @@ button.primary { border-color: transparent; background: var(--lemming); color: #
 button.big:hover:enabled { filter: brightness(1.12) }
 button.big:is(:disabled, [aria-disabled="true"]) { opacity: 0.35 }
 
-/* Every sheet gives the window's size in em, so that the layout changes with the browser's font. Below
-   20em is a phone with a large font, where most things have to go one above another. */
-@media (max-width: 37.5em) {
+@media (max-width: 37.5em) { /* phone, up to 600px */
   .panel { padding-inline: 0.85rem }
 }
 
-/* A window needs to be taller than this for both the whole picture and roomy panels. */
-@media (max-width: 37.5em), (max-height: 52.625em) {
+@media (max-width: 37.5em), (max-height: 52.625em) { /* phone, or short window */
   .panel { gap: 0.5rem; padding-block: 0.75rem }
   .panel.turn { gap: 0.7rem; padding-block: 0.85rem }
 }

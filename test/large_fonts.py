@@ -11,7 +11,8 @@ CUT_OFF = (pathlib.Path(__file__).parent / "support/cut_off.js").read_text()
 ELEVEN_DRAWS = ["draw"] * 11
 
 # The layout is tightest just above a width at which it changes. These are those widths at the
-# usual font, and each is tried both as it is and grown with the font.
+# usual font, as the top of site/style.css names them. Each is tried both as it is and grown with
+# the font.
 CHANGES = [319, 339, 374, 600, 768, 1020]
 
 

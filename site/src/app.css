@@ -14,14 +14,14 @@ aside, .history { display: grid; grid-template-columns: minmax(0, 1fr); gap: 0.9
 .alert { position: sticky; top: 0; align-self: start; margin: 0.6rem 0.6rem 0 }
 
 /* A phone's summer scrolls most of the picture away, so a message may then slide onto the heading. */
-@media (width >= 20em) {
+@media (width >= 20em) { /* all but a large font on a phone */
   .alert { margin-bottom: -2.5rem }
 }
 
-@media (max-width: 63.75em) {
+@media (max-width: 63.75em) { /* tablet, up to 1020px */
   main { grid-template-columns: minmax(0, 1fr) }
 }
 
-@media (max-width: 37.5em) {
+@media (max-width: 37.5em) { /* phone, up to 600px */
   .page { gap: 0.6rem; padding: 0.6rem }
 }

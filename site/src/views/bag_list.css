@@ -14,7 +14,7 @@ b { font-size: 1.25rem; font-variant-numeric: tabular-nums; text-align: end }
 .snowdrift .share div { background: #8fd0ff }
 
 /* On a phone the counts make one row, or two with finds, which fit on the screen with the buttons. */
-@media (max-width: 37.5em) {
+@media (max-width: 37.5em) { /* phone, up to 600px */
   ul { grid-template-columns: repeat(4, auto) }
   li { grid-template-columns: auto 1fr; gap: 0.2rem 0.4rem; font-size: 0.75rem }
   li > div { grid-area: 2 / span 2 }
@@ -22,6 +22,6 @@ b { font-size: 1.25rem; font-variant-numeric: tabular-nums; text-align: end }
   small, .share { display: none }
 }
 
-@media (width < 20em) {
+@media (width < 20em) { /* large font on a phone */
   ul { grid-template-columns: 1fr 1fr }
 }

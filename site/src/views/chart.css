@@ -27,11 +27,11 @@ figcaption [class*="key-"]::before { content: ""; width: 0.55rem; height: 0.55re
 figcaption span.key-owls::before { border-radius: 2px; background: var(--owl) }
 figcaption span.key-disaster::before { background: #ff5d6c }
 
-@media (width > 37.5em) {
+@media (width > 37.5em) { /* wider than a phone */
   .large { font-size: 0.85rem }
   .large figcaption { column-gap: 1.25rem }
 }
 
-@media (width < 20em) {
+@media (width < 20em) { /* large font on a phone */
   .chart { font-size: 0.55rem }
 }

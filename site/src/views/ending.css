@@ -4,10 +4,10 @@ section.panel.result { align-content: center; text-align: center }
 .goal { color: var(--faint) }
 .buttons { display: grid; grid-auto-flow: column; grid-auto-columns: 1fr; gap: 0.6rem }
 
-@media (max-width: 23.375em) {
+@media (max-width: 23.375em) { /* small phone, up to 374px */
   .buttons button.big { padding-inline: 0.5rem }
 }
 
-@media (width < 20em) {
+@media (width < 20em) { /* large font on a phone */
   .buttons { grid-auto-flow: row }
 }

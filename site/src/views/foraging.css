@@ -35,7 +35,7 @@ dd small { font-size: 0.8rem; font-weight: 400; line-height: 1 }
 
 @keyframes jolt { 20%, 60% { translate: -6px } 40%, 80% { translate: 6px } }
 
-@media (max-width: 37.5em) {
+@media (max-width: 37.5em) { /* phone, up to 600px */
   section.panel.turn { gap: 0.5rem; padding-block: 0.6rem }
   section.panel.turn h2 { font-size: 1.4rem; line-height: 1.2 }
   header p { font-size: 0.8rem }
@@ -47,7 +47,7 @@ dd small { font-size: 0.8rem; font-weight: 400; line-height: 1 }
   .notice button.big, .moves button.big { padding-inline: 0.6rem; font-size: 0.9rem; line-height: 1.15; white-space: normal }
 }
 
-@media (width < 20em) {
+@media (width < 20em) { /* large font on a phone */
   dd small { display: block }
   .notice { flex-direction: column; align-items: stretch; justify-content: center }
   .moves { gap: 0.3rem }

@@ -6,6 +6,6 @@ p { color: #ccd8ea }
 b { color: #fff }
 .token-rule { display: flex; align-items: center; gap: 0.75rem }
 
-@media (width < 20em) {
+@media (width < 20em) { /* large font on a phone */
   .help { padding-inline: 0.75rem }
 }

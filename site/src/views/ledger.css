@@ -4,12 +4,12 @@
 .panel :global(tr) { --row-background: var(--panel) }
 .panel :global(tbody tr:hover) { --row-background: var(--muted) }
 
-@media (max-width: 63.75em) {
+@media (max-width: 63.75em) { /* tablet, up to 1020px */
   .panel :global(:is(td, th)) { padding-inline: 0.3rem }
 }
 
 /* At this width the table makes each year a card. It has two rows, with the moss in the second. */
-@media (max-width: 48em) {
+@media (max-width: 48em) { /* small tablet, up to 768px */
   .panel :global(tbody tr) { display: grid; grid-template-columns: 3fr 5fr 4fr 4fr 7fr; align-items: start; gap: 0.3rem 0.5rem; padding-inline: 0 }
   .panel :global(tbody tr::before), .panel :global(tbody tr::after) { display: none }
   .panel :global(td) { display: block; min-width: 0; margin: 0; padding: 0; line-height: 1.25; text-align: start; white-space: normal }
@@ -19,7 +19,7 @@
   .panel :global(td:first-child::before) { content: "Year" }
 }
 
-@media (width < 20em) {
+@media (width < 20em) { /* large font on a phone */
   .panel :global(tbody tr) { grid-template-columns: repeat(3, 1fr) }
   .panel :global(td:nth-child(n + 9)) { grid-column: span 2 }
 }

@@ -5,6 +5,6 @@ dt { float: left; color: var(--snow); line-height: 1.6rem }
 b { display: block; color: var(--owl); font-size: 1.1rem; line-height: 1.6rem; text-align: end }
 small { display: block; font-size: 0.75rem }
 
-@media (width < 20em) {
+@media (width < 20em) { /* large font on a phone */
   dl { grid-template-columns: 1fr }
 }

@@ -28,14 +28,14 @@ b { color: var(--lemming); font-variant-numeric: tabular-nums }
 .leavers { display: grid; grid-template-columns: 6rem auto minmax(0, 1fr) auto 6rem; align-items: center; gap: 0.5rem }
 .leavers input { width: 100% }
 
-@media (max-width: 37.5em) {
+@media (max-width: 37.5em) { /* phone, up to 600px */
   .plans { grid-template-columns: 1fr; gap: 0.4rem }
   .plan { gap: 0.1rem; padding: 0.5rem 0.75rem; font-size: 0.8rem }
   .plan strong { font-size: 1rem }
   .leavers { grid-template-columns: 3.3rem auto minmax(0, 1fr) auto 3.3rem; gap: 0.3rem; line-height: 1.15 }
 }
 
-@media (width < 20em) {
+@media (width < 20em) { /* large font on a phone */
   .plan strong { padding-right: 1.2rem }
   .leavers { grid-template-columns: auto minmax(0, 1fr) auto }
   .leavers b { grid-column: 1 / -1 }

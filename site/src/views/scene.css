@@ -1,10 +1,19 @@
 .scene { display: block; width: 100%; min-height: 8.5rem; aspect-ratio: 800 / 260 }
 
-/* In a short window the picture is cropped, to keep the buttons in sight. */
-.scene:not(.over) { --room: calc(100svh - 36.5rem); min-height: clamp(5rem, var(--room), 8.5rem); max-height: max(var(--room), 5rem) }
+/* In a short window the picture is cropped, to keep the buttons in sight. It gets the room that's
+   left by the masthead and a winter's panel, so measure those again if either grows. */
+.scene:not(.over) {
+  /* This is 584px, which they take down to the buttons on a phone of 375 by 667. It's also enough
+     for a laptop's roomy panels. */
+  --rest-of-page: 36.5rem;
+  --room: calc(100svh - var(--rest-of-page));
+  min-height: clamp(5rem, var(--room), 8.5rem);
+  max-height: max(var(--room), 5rem);
+}
 
-@media (width > 37.5em) and (max-height: 52.625em) {
-  .scene:not(.over) { --room: calc(100svh - 33.75rem) }
+@media (width > 37.5em) and (max-height: 52.625em) { /* short window, wider than a phone */
+  /* The panels are tighter here. This is 540px, which lets the whole picture show at 1280 by 800. */
+  .scene:not(.over) { --rest-of-page: 33.75rem }
 }
 
 .winter { --zenith: #0a1233; --horizon: #2a4d86; --orb: #f0f0dc; --peaks: #2c4270; --caps: #9db4dc; --hills: #7e9ac9; --ground: #cfdff5 }

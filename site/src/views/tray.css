@@ -37,12 +37,12 @@ b :global(svg) { display: block; width: 1em; height: 1em; stroke-width: 3 }
 @keyframes land { from { opacity: 0; transform: translate(-2rem, -1rem) rotate(-120deg) scale(0.5) } }
 @keyframes shake { 30% { rotate: 9deg } 70% { rotate: -6deg } }
 
-@media (max-width: 37.5em) {
+@media (max-width: 37.5em) { /* phone, up to 600px */
   .tray { --token-size: 2.6rem; gap: 0.5rem; height: 3.75rem; padding-inline: 0.5rem; font-size: 0.8rem; line-height: 1.25 }
   b { padding-inline: 0.15em; font-size: 0.7rem }
 }
 
-@media (width < 20em) {
+@media (width < 20em) { /* large font on a phone */
   .tray { --token-size: 2rem; height: 4.5rem }
   .pouch { display: none }
 }
