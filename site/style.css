@@ -1,5 +1,6 @@
 @import "stet/look";
 
+/* This is --lemming, spelled out because the build works out the palette from it. */
 @palette { color: #f4a93c; gray: cool }
 
 /* The layout changes at these sizes of window. Every sheet gives them in em, so that they grow with
@@ -21,14 +22,22 @@
   --night: #0b1424;
   --panel: #142138;
   --well: #0d182b;
+  --raised: #223454;
   --edge: #2b3d5c;
+  --bright-edge: #5a6f96;
   --snow: #edf3fb;
   --faint: #a3b4cf;
   --lemming: #f4a93c;
   --moss: #a5d66a;
   --earth: #dcb088;
   --owl: #c3b8ff;
+  --cushion: #58bd83;
+  --cloudberry: #ff9d4d;
+  --root: #dc8fd0;
+  --larder: #ffe08a;
+  --snowdrift: #8fd0ff;
   --alarm: #ff8a7a;
+  --disaster: #ff5d6c;
   --radius: 10px;
   --font-heading: "Iowan Old Style", "Palatino Linotype", Palatino, Georgia, "Liberation Serif", serif;
 }
@@ -39,8 +48,8 @@
   --foreground: var(--snow);
   --card: var(--panel);
   --popover: var(--panel);
-  --secondary: #223454;
-  --muted: #223454;
+  --secondary: var(--raised);
+  --muted: var(--raised);
   --muted-foreground: var(--faint);
   --accent: var(--edge);
   --border: var(--edge);
@@ -51,6 +60,9 @@ h1, h2, h3, p, dl, dd, figure { margin: 0 }
 h2, h3 { font-family: var(--font-heading) }
 small { color: var(--faint) }
 button { touch-action: manipulation }
+
+/* A dialog's heading takes the focus as it opens, but isn't a control. */
+dialog h2 { outline: none }
 
 .panel {
   display: grid;
@@ -80,7 +92,7 @@ button.big {
   min-height: 3.1rem;
   padding-inline: 1.25rem;
   border: 1px solid #4a6088;
-  background: #223454;
+  background: var(--raised);
   color: var(--snow);
   font-size: 1rem;
   font-weight: 600;

@@ -5,13 +5,13 @@ b { font-size: 1.25rem; font-variant-numeric: tabular-nums; text-align: end }
 .gone { opacity: 0.5 }
 .share { height: 0.5rem; border-radius: 1rem; background: var(--well) }
 .share div { height: 100%; border-radius: inherit; background: var(--moss); transition: width 0.25s }
-.cushion .share div { background: #58bd83 }
+.cushion .share div { background: var(--cushion) }
 .tunnel .share div { background: var(--earth) }
 .owl .share div { background: var(--owl) }
-.cloudberry .share div { background: #ff9d4d }
-.root .share div { background: #dc8fd0 }
-.larder .share div { background: #ffe08a }
-.snowdrift .share div { background: #8fd0ff }
+.cloudberry .share div { background: var(--cloudberry) }
+.root .share div { background: var(--root) }
+.larder .share div { background: var(--larder) }
+.snowdrift .share div { background: var(--snowdrift) }
 
 /* On a phone the counts make one row, or two with finds, which fit on the screen with the buttons. */
 @media (max-width: 37.5em) { /* phone, up to 600px */

@@ -12,7 +12,7 @@ polygon { fill: currentColor; opacity: 0.14 }
 .rule { stroke: var(--edge); stroke-width: 1 }
 .level { fill: var(--faint); text-anchor: end }
 .summer { stroke-width: 1.75; stroke-dasharray: 1 4 }
-.disaster { color: #ff5d6c }
+.disaster { color: var(--disaster) }
 .count, .peak { display: none; fill: var(--snow); stroke: var(--panel); stroke-width: 4; paint-order: stroke; font-weight: 600 }
 .large .count, .large .peak { display: inline }
 .coming rect { fill: none; stroke: currentColor; stroke-dasharray: 3 2 }
@@ -25,7 +25,7 @@ figcaption { display: flex; flex-wrap: wrap; justify-content: center; gap: 0 0.6
 figcaption span { display: flex; align-items: center; gap: 0.25rem }
 figcaption [class*="key-"]::before { content: ""; width: 0.55rem; height: 0.55rem; border-radius: 50%; background: var(--lemming) }
 figcaption span.key-owls::before { border-radius: 2px; background: var(--owl) }
-figcaption span.key-disaster::before { background: #ff5d6c }
+figcaption span.key-disaster::before { background: var(--disaster) }
 
 @media (width > 37.5em) { /* wider than a phone */
   .large { font-size: 0.85rem }

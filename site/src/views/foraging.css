@@ -4,12 +4,12 @@ dd { color: var(--snow); font-size: 1.6rem; font-weight: 700; line-height: 2.2re
 dd small { font-size: 0.8rem; font-weight: 400; line-height: 1 }
 .tunnels { color: var(--earth) }
 .moss { color: var(--moss) }
-.stored { color: #ffe08a; font-weight: 600 }
+.stored { color: var(--larder); font-weight: 600 }
 .colony { color: var(--lemming) }
 
 .perches { --token-size: 1.9rem; display: flex; align-items: center; gap: 0.3rem; height: 2.2rem }
 .perch { width: var(--token-size); height: var(--token-size); border-radius: 50% }
-.perch:not(:has(:global(svg))) { border: 2px dashed #5a6f96 }
+.perch:not(:has(:global(svg))) { border: 2px dashed var(--bright-edge) }
 .perch:last-child:not(:has(:global(svg))) { border-color: var(--alarm) }
 
 .notice {

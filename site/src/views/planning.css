@@ -16,7 +16,7 @@
   transition: border-color 0.15s, background 0.15s;
 }
 
-.plan:hover { border-color: #5a6f96 }
+.plan:hover { border-color: var(--bright-edge) }
 .plan:has(:checked) { border-color: var(--lemming); background: #2b2a2f }
 .plan:has(:disabled) { opacity: 0.5; cursor: not-allowed }
 .plan input { position: absolute; top: 0.95rem; right: 0.85rem; margin: 0 }

@@ -32,7 +32,7 @@ li { position: relative; width: var(--token-size); margin: 0; border-radius: 50%
 b { position: absolute; z-index: 1; top: -0.3rem; left: -0.15rem; padding: 0.1em 0.25em; border: 1px solid var(--night); border-radius: 1rem; background: var(--moss); color: var(--night); font-size: 0.85rem; line-height: 1 }
 li:nth-child(even) b { top: auto; bottom: -0.3rem }
 b :global(svg) { display: block; width: 1em; height: 1em; stroke-width: 3 }
-.returned b { background: #8fd0ff }
+.returned b { background: var(--snowdrift) }
 
 @keyframes land { from { opacity: 0; transform: translate(-2rem, -1rem) rotate(-120deg) scale(0.5) } }
 @keyframes shake { 30% { rotate: 9deg } 70% { rotate: -6deg } }
