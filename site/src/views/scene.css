@@ -3,8 +3,8 @@
 /* In a short window the picture is cropped, to keep the buttons in sight. It gets the room that's
    left by the masthead and a winter's panel, so measure those again if either grows. */
 .scene:not(.over) {
-  /* This is 584px, which they take down to the buttons on a phone of 375 by 667. It's also enough
-     for a laptop's roomy panels. */
+  /* This is 584px, which keeps the buttons just in sight on a phone of 375 by 667. It's also
+     enough for the roomy panels of a tall window. */
   --rest-of-page: 36.5rem;
   --room: calc(100svh - var(--rest-of-page));
   min-height: clamp(5rem, var(--room), 8.5rem);
