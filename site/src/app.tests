@@ -1,8 +1,11 @@
 // Whole games, played through the page. A scorekeeper follows along from the tokens in the tray,
 // with sums of its own that share no code with the rules, and checks what the page says. The last
-// test plays at random, and only looks for a crash.
-import test_tabs { BrowserTab, css }
-import ./helpers { bag_counts, begin_winter, draw, end_winter, open_game, pick, read_out, shown }
+// two tests follow README.md's example, and play at random.
+import test_tabs { BrowserTab, css, open_tab, wait }
+import ./helpers {
+  bag_counts, begin_winter, draw, end_winter, moss_gauge, notice, open_game, pick, read_out, shown,
+  start_again, tokens_drawn, tray_labels,
+}
 
 with test_tabs
 
@@ -240,6 +243,21 @@ test "every figure in a whole game agrees with the scorekeeper's" {
   copied = tab.copied() else panic("nothing was copied")
   expect copied.starts_with("Lemming Year, tundra {tundra}: ")
   expect copied.ends_with(" {score} lemmings")
+}
+
+test "the README's first winter goes as it's written" {
+  tab = open_tab("/")
+  start_again(tab)
+  expect shown(tab, ".turn header p").starts_with("18 lemmings in 3 nests.")
+  tab.click("Draw while it's safe")
+  wait(5s)
+  expect tokens_drawn(tab) == 8 and moss_gauge(tab) == "5"
+  expect notice(tab).starts_with("1 in 10 chance of disaster (10%) | 2 owls out")
+  draw(tab, 3)
+  expect tray_labels(tab)[8..] == ["Moss sprig", "Moss sprig", "Moss cushion"]
+  expect moss_gauge(tab) == "9"
+  tab.click("Go home")
+  expect shown(tab, ".notice strong") == "The colony grows from 18 to 33"
 }
 
 test "clicking about at random breaks nothing" {
